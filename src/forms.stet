@@ -8,3 +8,8 @@ pub type Divisor = Int where it >= 1
 
 // These are the names that Unicode's CLDR gives to plural forms.
 pub type Form = zero | one | two | few | many | other
+
+// Both ends are included.
+pub data Range { low: Count, high: Count } where low <= high
+
+pub fn Range.has(self, number: Int) -> Bool { @low <= number <= @high }
