@@ -1,0 +1,52 @@
+// The layout that rule files and message files share: a heading such as `[pl]` for each language,
+// with that language's lines below it. Blank lines and lines that start with # are left out.
+
+pub data Line { number: Int, text: Text }
+pub data Section { language: Text, line_number: Int, lines: List<Line> = [] }
+
+// Something that's wrong in a file.
+pub data Mistake { line_number: Int, message: Text }
+
+pub fn Line.mistake(self, take message: Text) -> Mistake {
+  Mistake { line_number: @number, message }
+}
+
+// Whether the text can be a language's code or a message's name.
+pub fn is_name(text: Str) -> Bool {
+  not text.is_empty() and text.bytes.all(b => b.is_letter() or b.is_digit() or b is '-' | '_' | '.')
+}
+
+// A zero byte would cut a message short in C, and the others could take over a terminal.
+fn is_control(char: Char) -> Bool { char != '\t' and Int(char) is 0..=0x1f | 0x7f..=0x9f }
+
+fn parse_heading(line: Line) -> Text {
+  if line.text.strip_prefix("[")?.strip_suffix("]") is some(language) and is_name(language) {
+    return language
+  }
+
+  fail line.mistake("expected a heading such as [en] or [pt-BR]")
+}
+
+pub fn split(file: Str) -> List<Section> {
+  var sections = List<Section>(), languages = Set<Text>()
+  for index, text in file.lines() {
+    line = Line { number: index + 1, text: text.trim() }
+    if line.text.chars.any(is_control) { fail line.mistake("the line has a control character") }
+    if line.text.is_blank() or line.text.starts_with("#") { continue }
+
+    if line.text.starts_with("[") {
+      language = parse_heading(line)
+      if languages.has(language) {
+        fail line.mistake("there's already a section for {language}")
+      }
+
+      languages.add(language)
+      sections.push(Section { language, line_number: line.number })
+    } else {
+      edit section = sections.last() else fail line.mistake("expected a heading such as [en] first")
+      section.lines.push(line)
+    }
+  }
+
+  sections
+}
