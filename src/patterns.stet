@@ -1,0 +1,111 @@
+// Finds a few counts that stand for all of them.
+//
+// A choice that only compares a count with thresholds and takes its remainders can't tell two
+// counts apart if they have the same remainders and no threshold is between them. The remainders
+// repeat with a period, which is the divisors' least common multiple. So it's enough to try one
+// period from 0, and one from each threshold.
+import ./forms { Count, Divisor, Range, max_count }
+
+// All that a choice looks at: whether a count has reached each threshold, and its remainders.
+pub data Pattern { thresholds: List<Count> = [], divisors: List<Divisor> = [] }
+
+pub spec fn Pattern.are_alike(self, a: Count, b: Count) -> Bool {
+  (every threshold in @thresholds { (a >= threshold) == (b >= threshold) })
+    and (every divisor in @divisors { a % divisor == b % divisor })
+}
+
+// The remainders don't repeat within the counts that there are.
+pub data PeriodTooLong {}
+
+pub fn period_of(divisors: [Divisor]) -> Divisor {
+  claim if succeeds {
+    every divisor in divisors { result % divisor == 0 }
+  }
+
+  var period: Divisor = 1
+  for at, divisor in divisors {
+    invariant every done in divisors[..at] { period % done == 0 }
+
+    period = period.checked_mul(divisor / period.gcd(divisor)) else fail PeriodTooLong {}
+  }
+
+  period
+}
+
+// Returns the last count before the next threshold.
+fn Pattern.stretch_end(self, start: Count) -> Count {
+  claim result >= start
+  claim every threshold in @thresholds { threshold <= start or threshold > result }
+
+  var last: Count = max_count
+  for threshold in @thresholds {
+    if start < threshold <= last { last = threshold - 1 }
+  }
+
+  last
+}
+
+pub data Cover { period: Divisor, ranges: List<Range> }
+
+pub spec fn Pattern.stands_for(self, range: Range, count: Count) -> Bool {
+  any tried: Count {
+    range.has(tried) and tried <= count and @are_alike(tried, count)
+  }
+}
+
+proof fn remainder_repeats(count: Int, times: Int, period: Int, divisor: Int) {
+  require count >= 0, times >= 0, period >= 1, divisor >= 1, period % divisor == 0
+  claim (count + times * period) % divisor == count % divisor
+
+  quotient = count / divisor + times * (period / divisor)
+  division_is_unique(count + times * period, divisor, quotient, count % divisor)
+}
+
+// Going back by whole periods, without passing a threshold, leads to a count that's alike.
+proof fn first_period_is_enough(pattern: Pattern, period: Divisor, range: Range, count: Count) {
+  require every divisor in pattern.divisors { period % divisor == 0 }
+  require every threshold in pattern.thresholds { threshold <= range.low or threshold > count }
+  require range.low <= count, range.high >= min(count, range.low + period - 1)
+  claim pattern.stands_for(range, count)
+
+  times = (count - range.low) / period
+  tried = range.low + (count - range.low) % period
+  prove count == tried + times * period
+  prove every divisor in pattern.divisors { tried % divisor == count % divisor } by {
+    remainder_repeats(tried, times, period, divisor)
+  }
+
+  prove range.has(tried) and tried <= count and pattern.are_alike(tried, count)
+}
+
+// Returns the counts to try, in rising order.
+pub fn Pattern.cover(self) -> Cover {
+  // Every count is like one in the ranges that is no larger.
+  claim if succeeds {
+    every count: Count {
+      any range in result.ranges { @stands_for(range, count) }
+    }
+  }
+
+  period = period_of(@divisors)
+  var ranges = List<Range>(), low: Count = 0
+  loop {
+    invariant every count: Count {
+      if count < low {
+        any range in ranges { @stands_for(range, count) }
+      }
+    }
+
+    last = @stretch_end(low)
+    first_period = Range { low, high: low + min(last - low, period - 1) }
+    prove every count: Count {
+      if low <= count <= last { @stands_for(first_period, count) }
+    } by {
+      if low <= count <= last { first_period_is_enough(self, period, first_period, count) }
+    }
+
+    ranges.push(first_period)
+    if last == max_count { return Cover { period, ranges } }
+    low = last + 1
+  }
+}

@@ -1,0 +1,26 @@
+fn ranges_of(pattern: Pattern) -> List<(Int, Int)> {
+  pattern.cover().ranges.map(range => (Int(range.low), Int(range.high)))
+}
+
+expect period_of([]) == 1
+expect period_of([10, 100, 10]) == 100
+expect period_of([4, 6, 7]) == 84
+expect period_of([max_count, 7]) == max_count
+expect period_of([max_count, 2]) fails PeriodTooLong {}
+
+test "with nothing to look at, one count is enough" { expect ranges_of(Pattern {}) == [(0, 0)] }
+
+test "a period is tried from each threshold, as far as the next" {
+  expect ranges_of(Pattern { thresholds: [2, 0, 1, 2], divisors: [10, 100] })
+    == [(0, 0), (1, 1), (2, 101)]
+}
+
+test "the counts on the way to a far threshold are skipped" {
+  expect ranges_of(Pattern { thresholds: [1_000_000_000_000], divisors: [10] })
+    == [(0, 9), (1_000_000_000_000, 1_000_000_000_009)]
+}
+
+test "the last range stops at the largest count" {
+  expect ranges_of(Pattern { thresholds: [max_count - 1], divisors: [10] })
+    == [(0, 9), (max_count - 1, max_count)]
+}
