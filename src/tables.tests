@@ -34,3 +34,12 @@ test "a table needs an `otherwise` rule" {
   expect Table.of([]) is none
   expect Table.of([rule(:one, [[between(1, 1)]])]) is none
 }
+
+test "a table declares its divisors, and a threshold at each end of a plain range" {
+  rules = [
+    rule(:few, [[between(2, 4), between(1, 1, 10)], [between(9, max_count)]]),
+    rule(:other, [[]]),
+  ]
+
+  expect Table.of(rules)?.pattern() == Pattern { thresholds: [2, 5, 9], divisors: [10] }
+}
