@@ -1,0 +1,138 @@
+// What stands between one language and the launch.
+import ./catalog { Catalog }
+import ./forms { Count, Form }
+import ./survey { Survey, Versions }
+import ./tables { Table }
+
+// In both of these, `count` is the smallest one that causes it.
+pub data Change { was: Form, now: Form, count: Count }
+pub data Gap { name: Text, form: Form, count: Count }
+
+pub type Review {
+  pub readonly changes: List<Change>,
+  pub readonly unselected_rules: List<Size>,  // positions in the table
+  pub readonly gaps: List<Gap>,
+}
+
+pub fn Review.is_ready(self) -> Bool { @gaps.is_empty() }
+
+spec fn Change.is_true_of(self, versions: Versions) -> Bool {
+  @was != @now and versions.changes(@count, @was, @now) and every count: Count {
+    if versions.changes(count, @was, @now) { @count <= count }
+  }
+}
+
+spec fn lists_change(changes: [Change], was: Form, now: Form) -> Bool {
+  any change in changes { change.was == was and change.now == now }
+}
+
+fn changes_from(was: Form, survey: Survey) -> List<Change> {
+  claim every change in result { change.is_true_of(survey.versions) }
+  claim every now: Form {
+    if now != was and survey.first_change(was, now) is not none { lists_change(result, was, now) }
+  }
+
+  var changes = List<Change>()
+  for now in Form.all {
+    if now != was and survey.first_change(was, now) is some(count) {
+      changes.push(Change { was, now, count })
+    }
+  }
+
+  changes
+}
+
+fn find_changes(survey: Survey) -> List<Change> {
+  claim every change in result { change.is_true_of(survey.versions) }
+  claim every count: Count {
+    if survey.versions.before is some(choice) {
+      choice.form(count) == survey.versions.after.form(count)
+        or lists_change(result, choice.form(count), survey.versions.after.form(count))
+    }
+  }
+
+  changes = Form.all.flat_map(was => changes_from(was, survey)).sorted_by(change => change.count)
+  prove every was: Form {
+    every now: Form {
+      if now != was and survey.first_change(was, now) is not none {
+        lists_change(changes, was, now)
+      }
+    }
+  }
+
+  changes
+}
+
+fn find_unselected_rules(survey: Survey) -> List<Size> {
+  claim every position: Size {
+    result.has(position)
+      == (position < survey.versions.after.rules.size and not survey.is_selected(position))
+  }
+
+  var positions = List<Size>()
+  for position in 0..survey.versions.after.rules.size {
+    if not survey.is_selected(position) { positions.push(position) }
+  }
+
+  positions
+}
+
+spec fn Gap.is_true_of(self, rules: Table, texts: Catalog, language: Str) -> Bool {
+  texts.names.has(@name)
+    and texts.text(language, @name, @form) is none
+    and rules.form(@count) == @form
+    and every count: Count {
+      if rules.form(count) == @form { @count <= count }
+    }
+}
+
+spec fn lists_gap(gaps: [Gap], name: Str, form: Form) -> Bool {
+  any gap in gaps { gap.name == name and gap.form == form }
+}
+
+fn gaps_in(form: Form, survey: Survey, texts: Catalog, language: Str) -> List<Gap> {
+  claim every gap in result { gap.is_true_of(survey.versions.after, texts, language) }
+  claim if survey.first_with(form) is not none {
+    every name in texts.names {
+      if texts.text(language, name, form) is none { lists_gap(result, name, form) }
+    }
+  }
+
+  count = survey.first_with(form) else return []
+  texts.names
+    .filter(name => texts.text(language, name, form) is none)
+    .map(name => Gap { name, form, count })
+}
+
+fn find_gaps(survey: Survey, texts: Catalog, language: Str) -> List<Gap> {
+  claim every gap in result { gap.is_true_of(survey.versions.after, texts, language) }
+  claim every name in texts.names {
+    every count: Count {
+      texts.text(language, name, survey.versions.after.form(count)) is not none
+        or lists_gap(result, name, survey.versions.after.form(count))
+    }
+  }
+
+  Form.all.flat_map(form => gaps_in(form, survey, texts, language))
+}
+
+pub fn Review.of(survey: Survey, texts: Catalog, language: Str) -> Review {
+  claim every position: Size {
+    result.unselected_rules.has(position)
+      == (position < survey.versions.after.rules.size
+        and every count: Count { survey.versions.after.select(count) != position })
+  }
+
+  // A player of a ready language sees every message, whatever the count. And a language whose
+  // players would is never held back.
+  claim result.is_ready() == every name in texts.names {
+    every count: Count {
+      texts.text(language, name, survey.versions.after.form(count)) is some(text)
+        and catalog.is_visible(text)
+    }
+  }
+
+  gaps = find_gaps(survey, texts, language)
+  prove if not gaps.is_empty() { gaps[0].is_true_of(survey.versions.after, texts, language) }
+  Review { changes: find_changes(survey), unselected_rules: find_unselected_rules(survey), gaps }
+}
