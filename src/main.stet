@@ -5,11 +5,19 @@ import system
 import ./catalog
 import ./forms { Count }
 import ./legacy { Legacy }
+import ./old_choice
+import ./patterns { PeriodTooLong }
+import ./report { Report }
+import ./review { Review }
 import ./rule_file
 import ./sections { Mistake }
+import ./survey { Survey, Versions }
+import ./tables { Table }
 
 // Chooses a game's plural forms by rule tables.
 type Command =
+  // report changed choices, unselected rules and missing text
+  | check(rules: cli.File, messages: cli.File)
   // print a message for each count
   | say(rules: cli.File, messages: cli.File, language: Text, message: Text, counts: Counts)
 
@@ -36,6 +44,36 @@ fn print(output: Str) {
   io.with_stdout(add => add(output)) catch e {
     fail Failure { problem: :lost_output, message: "the output is incomplete: {e}" }
   }
+}
+
+fn survey_language(language: Str, rules: Table) -> Survey {
+  Survey.of(Versions { before: old_choice.load(language), after: rules }) catch e {
+    message = match e {
+      PeriodTooLong(_) => "the divisors' least common multiple is above the largest count"
+      old_choice.WrongDeclaration(wrong) =>
+        "the old module's choice for {wrong.count} contradicts its threshold and divisors"
+    }
+
+    fail Failure { problem: :bad_input, message: "{language}: {message}" }
+  }
+}
+
+fn check(rules: cli.File, messages: cli.File) -> u8 {
+  all_tables = load(rules, rule_file.parse)
+  texts = load(messages, catalog.parse)
+
+  var verdicts = Report.new()
+  for language, chooser in all_tables {
+    surveyed = survey_language(language, chooser)
+    verdicts.add_review(language, surveyed, Review.of(surveyed, texts, language))
+  }
+
+  for language in texts.languages() {
+    if not all_tables.has(language) { verdicts.add_without_rules(language) }
+  }
+
+  print(verdicts.text + verdicts.summary())
+  if verdicts.is_all_ready() { 0 } else { Problem.untranslated.exit_code }
 }
 
 fn say(rules: cli.File, messages: cli.File, language: Str, name: Str, counts: [Count]) -> u8 {
@@ -65,6 +103,7 @@ fn say(rules: cli.File, messages: cli.File, language: Str, name: Str, counts: [C
 fn main() -> u8 {
   command = cli.read<Command>("plurals") catch e { return cli.report(e) }
   match command {
+    :check(rules, messages) => check(rules, messages)
     :say(rules, messages, language, name, counts) => say(rules, messages, language, name, counts)
   } catch failure {
     io.report(failure.problem.exit_code, "plurals: {system.unquoted_line(failure.message)}")

@@ -1,5 +1,5 @@
 // These tests run the real main, and the real C module, on a simulated machine.
-import server/scenarios { CommandResult, run_command }
+import server/scenarios { CommandResult, run_command, write_file }
 
 const example_rules: [u8] = embed "../example/rules.txt"
 const example_messages: [u8] = embed "../example/messages.txt"
@@ -49,5 +49,58 @@ test "a file that can't be read is named" with scenarios {
       == refusal(2, "\"absent\": no such file or folder")
     expect run_command("say rules rules en coins 1")
       == refusal(2, "rules:4: expected a message's name and a form, such as coins.one")
+  })
+}
+
+test "check reports on the example" with scenarios {
+  expected = """
+    en: ready
+      counts 0 to 2 cover every case (period 1)
+    fr: not ready
+      counts 0 to 1000001 cover every case (period 1000000)
+      changed: other becomes many, first at 1000000
+      missing text: coins.many, first needed at 1000000
+    pl: ready
+      counts 0 to 101 cover every case (period 100)
+      changed: one becomes many, first at 21
+    ru: ready
+      counts 0 to 99 cover every case (period 100)
+      never selected: the rule for other on line 21
+    sl: not ready
+      counts 0 to 99 cover every case (period 100)
+      new: the old module doesn't know sl
+      missing text: coins.two, first needed at 2
+    3 of 5 languages ready
+
+    """
+
+  with_example(() => {
+    expect run_command("check rules messages") == CommandResult { exit_code: 1, stdout: expected }
+  })
+}
+
+test "a language that only one of the files has isn't ready" with scenarios {
+  expected = """
+    ja: not ready
+      counts 0 to 0 cover every case (period 1)
+      missing text: coins.other, first needed at 0
+    de: not ready
+      no rules
+    0 of 2 languages ready
+
+    """
+
+  with_example(() => {
+    write_file("rules", "[ja]\nother: otherwise")
+    write_file("messages", "[de]\ncoins.one = %d Münze\ncoins.other = %d Münzen")
+    expect run_command("check rules messages") == CommandResult { exit_code: 1, stdout: expected }
+  })
+}
+
+test "divisors that never line up are refused, and nothing is called ready" with scenarios {
+  with_example(() => {
+    write_file("rules", "[ru]\none: n % 9223372036854775807 = 1\nmany: otherwise")
+    expect run_command("check rules messages")
+      == refusal(2, "ru: the divisors' least common multiple is above the largest count")
   })
 }

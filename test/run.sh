@@ -37,6 +37,15 @@ printf '1 moneta\n22 monety\n' | diff - out
 expect_exit 1 "$PROGRAM" say rules messages pl coins 5
 expect_text err 'pl has no text for coins.many'
 
+expect_exit 1 "$PROGRAM" check rules messages
+expect_text out 'changed: one becomes many, first at 21'
+expect_text out 'missing text: coins.many, first needed at 0'
+
+echo 'coins.many = %d monet' >> messages
+expect_exit 0 "$PROGRAM" check rules messages
+expect_text out 'pl: ready'
+expect_exit 3 sh -c '"$PROGRAM" check rules messages > /dev/full'
+
 expect_exit 2 "$PROGRAM" say missing messages pl coins 1
 expect_text err 'no such file or folder'
 
