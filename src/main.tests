@@ -1,5 +1,6 @@
 // These tests run the real main, and the real C module, on a simulated machine.
 import server/scenarios { CommandResult, run_command, write_file }
+import ./forms { Form }
 
 const example_rules: [u8] = embed "../example/rules.txt"
 const example_messages: [u8] = embed "../example/messages.txt"
@@ -102,5 +103,123 @@ test "divisors that never line up are refused, and nothing is called ready" with
     write_file("rules", "[ru]\none: n % 9223372036854775807 = 1\nmany: otherwise")
     expect run_command("check rules messages")
       == refusal(2, "ru: the divisors' least common multiple is above the largest count")
+  })
+}
+
+// The rest of this file compares `check` with a model, which evaluates generated rules in its own
+// way and asks the C module about every count in turn. The largest threshold is 15 and the longest
+// period is 300, so the model's counts go through each case three times.
+const model_counts = 1000
+
+type Small = Int where 0 <= it <= 12
+type Width = Int where 0 <= it <= 2
+
+table Operand | text: Str | divisor: Int? {
+  plain       | "n"       | none
+  by_three    | "n % 3"   | 3
+  by_four     | "n % 4"   | 4
+  by_ten      | "n%10"    | 10
+  by_hundred  | "n % 100" | 100
+}
+
+type Comparison = inside(Width) | outside(Width) | below | at_most | above | at_least
+data ModelTest { operand: Operand, comparison: Comparison, number: Small }
+
+fn ModelTest.written(self) -> Text {
+  "{@operand.text} " + match @comparison {
+    :inside(width) => "= {@number}..{@number + width}"
+    :outside(width) => "!= {@number}, {@number + width}"
+    :below => "< {@number}"
+    :at_most => "<= {@number}"
+    :above => "> {@number}"
+    :at_least => ">= {@number}"
+  }
+}
+
+fn ModelTest.passes(self, n: Int) -> Bool {
+  value = if @operand.divisor is some(divisor) { n % divisor } else { n }
+  match @comparison {
+    :inside(width) => @number <= value <= @number + width
+    :outside(width) => value != @number and value != @number + width
+    :below => value < @number
+    :at_most => value <= @number
+    :above => value > @number
+    :at_least => value >= @number
+  }
+}
+
+data ModelRule { form: Form, first: ModelTest, also: ModelTest?, instead: ModelTest? }
+
+fn ModelRule.written(self) -> Text {
+  var line = "{@form.name}: {@first.written()}"
+  if @also is some(also) { line += " and {also.written()}" }
+  if @instead is some(instead) { line += " or {instead.written()}" }
+  line + "\n"
+}
+
+fn ModelRule.passes(self, n: Int) -> Bool {
+  if @instead is some(instead) and instead.passes(n) { return true }
+  if @also is some(also) and not also.passes(n) { return false }
+  @first.passes(n)
+}
+
+type Language = ar | cs | en | fr | ja | ru | xx
+type ModelRules = List<ModelRule> where it.size <= 6
+
+data ModelGame { language: Language, rules: ModelRules, fallback: Form, untranslated: List<Form> }
+
+// Returns the lines about the language, apart from the one about the range.
+fn ModelGame.expected(self) -> List<Text> {
+  forms = @rules.map(rule => rule.form) + [@fallback]
+  chosen = List.filled_by(model_counts, n => {
+    @rules.find_where(rule => rule.passes(n)) else @rules.size
+  })
+
+  var details = List<Text>()
+  if @language == :xx {
+    details.push("  new: the old module doesn't know xx")
+  } else {
+    var seen = Set<(Form, Form)>()
+    for n, was in Legacy.choose(@language.name, List.filled_by(model_counts, n => Count(n))) {
+      now = forms[chosen[n]]
+      if was == now or seen.has((was, now)) { continue }
+      seen.add((was, now))
+      details.push("  changed: {was.name} becomes {now.name}, first at {n}")
+    }
+  }
+
+  for at, form in forms {
+    if chosen.has(at) { continue }
+    details.push("  never selected: the rule for {form.name} on line {at + 2}")
+  }
+
+  var verdict = "ready"
+  for form in Form.all {
+    if @untranslated.has(form) and chosen.find_where(at => forms[at] == form) is some(n) {
+      details.push("  missing text: coins.{form.name}, first needed at {n}")
+      verdict = "not ready"
+    }
+  }
+
+  details.insert(0, "{@language.name}: {verdict}")
+  details
+}
+
+test "check agrees with trying every count" (game: ModelGame) with scenarios {
+  heading = "[{game.language.name}]\n"
+  rules = game.rules.map(rule => rule.written()).join("") + "{game.fallback.name}: otherwise"
+  texts = Form.all.map(form => {
+    "coins.{form.name} = {if game.untranslated.has(form) { "" } else { "%d" }}\n"
+  })
+
+  expected = game.expected()
+  ready = if expected[0].ends_with(": ready") { 1 } else { 0 }
+  with_example(() => {
+    write_file("rules", heading + rules)
+    write_file("messages", heading + texts.join(""))
+    outcome = run_command("check rules messages")
+    expect outcome.stdout.lines().filter(line => not line.starts_with("  counts 0 to ")).join("\n")
+      == "{expected.join("\n")}\n{ready} of 1 language ready"
+    expect outcome.exit_code == 1 - ready and outcome.stderr == ""
   })
 }
