@@ -46,8 +46,22 @@ fn print(output: Str) {
   }
 }
 
+// Trying this many counts takes about a second.
+const slow_period = 100_000_000
+
+fn warn_if_slow(language: Str, versions: Versions) {
+  period = patterns.period_of(versions.pattern().divisors)
+  if period > slow_period {
+    Log.line("plurals: {language}: the remainders repeat every {period} counts, so this is slow")
+  }
+}
+
 fn survey_language(language: Str, rules: Table) -> Survey {
-  Survey.of(Versions { before: old_choice.load(language), after: rules }) catch e {
+  {
+    versions = Versions { before: old_choice.load(language), after: rules }
+    warn_if_slow(language, versions)
+    Survey.of(versions)
+  } catch e {
     message = match e {
       PeriodTooLong(_) => "the divisors' least common multiple is above the largest count"
       old_choice.WrongDeclaration(wrong) =>
