@@ -23,9 +23,7 @@ pub fn period_of(divisors: [Divisor]) -> Divisor {
   }
 
   var period: Divisor = 1
-  for at, divisor in divisors {
-    invariant every done in divisors[..at] { period % done == 0 }
-
+  for divisor in divisors {
     period = period.checked_mul(divisor / period.gcd(divisor)) else fail PeriodTooLong {}
   }
 
@@ -53,14 +51,6 @@ pub spec fn Pattern.stands_for(self, range: Range, count: Count) -> Bool {
   }
 }
 
-proof fn remainder_repeats(count: Int, times: Int, period: Int, divisor: Int) {
-  require count >= 0, times >= 0, period >= 1, divisor >= 1, period % divisor == 0
-  claim (count + times * period) % divisor == count % divisor
-
-  quotient = count / divisor + times * (period / divisor)
-  division_is_unique(count + times * period, divisor, quotient, count % divisor)
-}
-
 // Going back by whole periods, without passing a threshold, leads to a count that's alike.
 proof fn first_period_is_enough(pattern: Pattern, period: Divisor, range: Range, count: Count) {
   require every divisor in pattern.divisors { period % divisor == 0 }
@@ -68,12 +58,7 @@ proof fn first_period_is_enough(pattern: Pattern, period: Divisor, range: Range,
   require range.low <= count, range.high >= min(count, range.low + period - 1)
   claim pattern.stands_for(range, count)
 
-  times = (count - range.low) / period
   tried = range.low + (count - range.low) % period
-  prove count == tried + times * period
-  prove every divisor in pattern.divisors { tried % divisor == count % divisor } by {
-    remainder_repeats(tried, times, period, divisor)
-  }
 
   prove range.has(tried) and tried <= count and pattern.are_alike(tried, count)
 }

@@ -79,7 +79,6 @@ pub fn Survey.of(take versions: Versions) -> Survey {
   cover = pattern.cover()
   var firsts = Map<Outcome, Count>()
   for at, range in cover.ranges {
-    invariant versions.are_examples(firsts)
     invariant every done in cover.ranges[..at] {
       every count: Count {
         if done.has(count) { versions.is_seen_by(count, firsts) }

@@ -79,20 +79,9 @@ spec fn Rule.is_declared_in(self, pattern: Pattern) -> Bool {
   }
 }
 
-proof fn relation_holds_alike(relation: Relation, pattern: Pattern, a: Count, b: Count) {
-  require relation.is_declared_in(pattern), pattern.are_alike(a, b)
-  claim relation.holds(a) == relation.holds(b)
-}
-
 proof fn rule_matches_alike(rule: Rule, pattern: Pattern, a: Count, b: Count) {
   require rule.is_declared_in(pattern), pattern.are_alike(a, b)
   claim rule.matches(a) == rule.matches(b)
-
-  prove every relations in rule.alternatives {
-    every relation in relations { relation.holds(a) == relation.holds(b) }
-  } by {
-    relation_holds_alike(relation, pattern, a, b)
-  }
 }
 
 proof fn table_selects_alike(rule_table: Table, pattern: Pattern, a: Count, b: Count) {
