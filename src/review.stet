@@ -117,6 +117,7 @@ fn find_gaps(survey: Survey, texts: Catalog, language: Str) -> List<Gap> {
 }
 
 pub fn Review.of(survey: Survey, texts: Catalog, language: Str) -> Review {
+  claim result.changes == find_changes(survey), result.gaps == find_gaps(survey, texts, language)
   claim every position: Size {
     result.unselected_rules.has(position)
       == (position < survey.versions.after.rules.size
