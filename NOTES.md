@@ -15,3 +15,18 @@
    language never meets a missing or blank message.
 5. A translator is only asked for text that some count needs and that isn't there yet.
 6. Messages are filled in just as the old module fills them.
+
+## Other rules
+- A change is a pair of an old form and a new one, and is listed once however many counts cause it.
+- Every language has to translate every message that any language mentions, even with a blank text.
+- No form or language stands in for a missing one. If one of its counts lacks text, `say` prints none.
+- A text is missing if it has only spaces and invisible characters. ASCII spaces around it are dropped.
+- Text for a form that no count selects is ignored.
+- A language with messages but no rules isn't ready. One that's in neither file isn't reported, even
+  if the old module knows it.
+- Language codes are compared exactly, so `pt-BR` isn't `pt`, and `PL` is new to the old module.
+- A file is refused at its first mistake. That includes a second section for a language, a second
+  text for a form, a control character other than a tab, and a message file with no messages.
+- `check` warns on standard error if a period is above 100,000,000, and carries on. It stops with no
+  report if a period is above the largest count, or the old module contradicts its own declaration.
+- The old module's mistakes, such as using the Russian choice for Polish, are kept on purpose.
