@@ -5,6 +5,7 @@
 // repeat with a period, which is the divisors' least common multiple. So it's enough to try one
 // period from 0, and one from each threshold.
 import ./forms { Count, Divisor, Range, max_count }
+import ./multiples
 
 // All that a choice looks at: whether a count has reached each threshold, and its remainders.
 pub data Pattern { thresholds: List<Count> = [], divisors: List<Divisor> = [] }
@@ -17,13 +18,42 @@ pub spec fn Pattern.are_alike(self, a: Count, b: Count) -> Bool {
 // The remainders don't repeat within the counts that there are.
 pub data PeriodTooLong {}
 
+pub spec fn is_common_multiple(number: Int, divisors: [Divisor]) -> Bool {
+  every divisor in divisors { number % divisor == 0 }
+}
+
+pub spec fn is_least_common_multiple(number: Int, divisors: [Divisor]) -> Bool {
+  is_common_multiple(number, divisors) and every other: Divisor {
+    if is_common_multiple(other, divisors) { number <= other }
+  }
+}
+
 pub fn period_of(divisors: [Divisor]) -> Divisor {
-  claim if succeeds {
-    every divisor in divisors { result % divisor == 0 }
+  claim never panics
+  claim if succeeds { is_least_common_multiple(result, divisors) }
+
+  // Divisors are only refused if no count but 0 is a multiple of them all.
+  claim if fails {
+    every number: Divisor { not is_common_multiple(number, divisors) }
   }
 
   var period: Divisor = 1
-  for divisor in divisors {
+  for at, divisor in divisors {
+    invariant is_common_multiple(period, divisors[..at])
+    invariant every number: Divisor {
+      if is_common_multiple(number, divisors) { number % period == 0 }
+    }
+
+    prove every number: Divisor {
+      if is_common_multiple(number, divisors) {
+        number % (period * (divisor / period.gcd(divisor))) == 0
+      }
+    } by {
+      if is_common_multiple(number, divisors) {
+        multiples.lcm_divides_common_multiple(period, divisor, number)
+      }
+    }
+
     period = period.checked_mul(divisor / period.gcd(divisor)) else fail PeriodTooLong {}
   }
 

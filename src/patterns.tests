@@ -8,6 +8,9 @@ expect period_of([4, 6, 7]) == 84
 expect period_of([max_count, 7]) == max_count
 expect period_of([max_count, 2]) fails PeriodTooLong {}
 
+// The product of these is above the largest count, but their least common multiple isn't.
+expect period_of([1 << 61, 3 << 60]) == 3 << 61
+
 test "with nothing to look at, one count is enough" { expect ranges_of(Pattern {}) == [(0, 0)] }
 
 test "a period is tried from each threshold, as far as the next" {
