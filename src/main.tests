@@ -1,6 +1,7 @@
 // These tests run the real main, and the real C module, on a simulated machine.
 import server/scenarios { CommandResult, run_command, write_file }
 import ./forms { Form }
+import ./legacy { Declaration }
 
 const example_rules: [u8] = embed "../example/rules.txt"
 const example_messages: [u8] = embed "../example/messages.txt"
@@ -148,6 +149,16 @@ fn ModelTest.passes(self, n: Int) -> Bool {
   }
 }
 
+// Returns the count from which the answer depends only on remainders.
+fn ModelTest.last_threshold(self) -> Int {
+  if @operand != :plain { return 0 }
+  match @comparison {
+    :inside(width) | :outside(width) => @number + width + 1
+    :at_most | :above => @number + 1
+    :below | :at_least => @number
+  }
+}
+
 data ModelRule { form: Form, first: ModelTest, also: ModelTest?, instead: ModelTest? }
 
 fn ModelRule.written(self) -> Text {
@@ -168,14 +179,29 @@ type ModelRules = List<ModelRule> where it.size <= 6
 
 data ModelGame { language: Language, rules: ModelRules, fallback: Form, untranslated: List<Form> }
 
-// Returns the lines about the language, apart from the one about the range.
+fn ModelGame.range_line(self) -> Text {
+  declared = Legacy.declaration(@language.name) else Declaration { threshold: 0, divisors: [] }
+  var threshold = Int(declared.threshold), divisors = declared.divisors.map(divisor => Int(divisor))
+  for rule in @rules {
+    for used in [some(rule.first), rule.also, rule.instead].filter_map(used => used) {
+      threshold = max(threshold, used.last_threshold())
+      divisors.push(used.operand.divisor else 1)
+    }
+  }
+
+  var period = 1
+  while divisors.any(divisor => period % divisor != 0) { period += 1 }
+  "  counts 0 to {threshold + period - 1} cover every case (period {period})"
+}
+
+// Returns the lines about the language.
 fn ModelGame.expected(self) -> List<Text> {
   forms = @rules.map(rule => rule.form) + [@fallback]
   chosen = List.filled_by(model_counts, n => {
     @rules.find_where(rule => rule.passes(n)) else @rules.size
   })
 
-  var details = List<Text>()
+  var details: List<Text> = [@range_line()]
   if @language == :xx {
     details.push("  new: the old module doesn't know xx")
   } else {
@@ -218,8 +244,7 @@ test "check agrees with trying every count" (game: ModelGame) with scenarios {
     write_file("rules", heading + rules)
     write_file("messages", heading + texts.join(""))
     outcome = run_command("check rules messages")
-    expect outcome.stdout.lines().filter(line => not line.starts_with("  counts 0 to ")).join("\n")
-      == "{expected.join("\n")}\n{ready} of 1 language ready"
+    expect outcome.stdout == "{expected.join("\n")}\n{ready} of 1 language ready\n"
     expect outcome.exit_code == 1 - ready and outcome.stderr == ""
   })
 }

@@ -64,6 +64,7 @@ pub fn period_of(divisors: [Divisor]) -> Divisor {
 fn Pattern.stretch_end(self, start: Count) -> Count {
   claim result >= start
   claim every threshold in @thresholds { threshold <= start or threshold > result }
+  claim result == max_count or @thresholds.has(result + 1)
 
   var last: Count = max_count
   for threshold in @thresholds {
@@ -73,7 +74,16 @@ fn Pattern.stretch_end(self, start: Count) -> Count {
   last
 }
 
-pub data Cover { period: Divisor, ranges: List<Range> }
+pub data Cover { period: Divisor, ranges: List<Range> } where ranges.size > 0
+
+pub fn Cover.highest(self) -> Count { @ranges[@ranges.size - 1].high }
+
+// No range goes above `highest`, which ends the first period from the last threshold.
+pub spec fn Cover.is_tight_for(self, pattern: Pattern) -> Bool {
+  is_least_common_multiple(@period, pattern.divisors)
+    and (every range in @ranges { range.high <= @highest() })
+    and @highest() == min((pattern.thresholds.max() else 0) + @period - 1, max_count)
+}
 
 pub spec fn Pattern.stands_for(self, range: Range, count: Count) -> Bool {
   any tried: Count {
@@ -102,9 +112,14 @@ pub fn Pattern.cover(self) -> Cover {
     }
   }
 
+  claim if succeeds { result.is_tight_for(self) }
+  claim fails == (period_of(@divisors) fails _)
+
   period = period_of(@divisors)
   var ranges = List<Range>(), low: Count = 0
   loop {
+    invariant low == 0 or @thresholds.has(low)
+    invariant every range in ranges { range.high < low }
     invariant every count: Count {
       if count < low {
         any range in ranges { @stands_for(range, count) }

@@ -19,8 +19,7 @@ fn Report.add_detail(edit self, detail: Str) { @text.add("  {detail}\n") }
 pub fn Report.add_review(edit self, language: Str, survey: Survey, findings: Review) {
   @add_verdict(language, findings.is_ready())
 
-  last = survey.cover.ranges.last() else panic("a cover has a range")
-  @add_detail("counts 0 to {last.high} cover every case (period {survey.cover.period})")
+  @add_detail("counts 0 to {survey.highest()} cover every case (period {survey.cover.period})")
   if survey.versions.before is none { @add_detail("new: the old module doesn't know {language}") }
 
   for change in findings.changes {

@@ -19,6 +19,11 @@ pub spec fn Versions.changes(self, count: Count, was: Form, now: Form) -> Bool {
   @before is some(choice) and choice.form(count) == was and @after.form(count) == now
 }
 
+// Whether a count up to `highest` selects the same rule as `count`, and had the same old form.
+pub spec fn Versions.has_same_case_up_to(self, highest: Count, count: Count) -> Bool {
+  any tried: Count { tried <= highest and @outcome(tried) == @outcome(count) }
+}
+
 pub fn Versions.pattern(self) -> Pattern {
   claim every a: Count {
     every b: Count {
@@ -51,6 +56,11 @@ pub type Survey {
   claim @versions.are_examples(@firsts)
   claim every count: Count { @versions.is_seen_by(count, @firsts) }
 
+  claim @cover.is_tight_for(@versions.pattern())
+
+  // Whatever happens at any count has already happened by the cover's highest.
+  claim every _, first in @firsts { first <= @cover.highest() }
+
 fn Versions.try_range(self, range: Range, edit firsts: Map<Outcome, Count>) {
   proved require @are_examples(firsts)
   claim @are_examples(firsts)
@@ -58,9 +68,15 @@ fn Versions.try_range(self, range: Range, edit firsts: Map<Outcome, Count>) {
     if range.has(count) or @is_seen_by(count, old firsts) { @is_seen_by(count, firsts) }
   }
 
+  claim every outcome, first in firsts { first <= range.high or (old firsts).get(outcome) == first }
+
   var count = range.low
   loop {
     invariant @are_examples(firsts) and range.has(count)
+    invariant every outcome, first in firsts {
+      first <= range.high or (old firsts).get(outcome) == first
+    }
+
     invariant every done: Count {
       if range.low <= done < count or @is_seen_by(done, old firsts) { @is_seen_by(done, firsts) }
     }
@@ -74,11 +90,15 @@ fn Versions.try_range(self, range: Range, edit firsts: Map<Outcome, Count>) {
 
 pub fn Survey.of(take versions: Versions) -> Survey {
   claim if succeeds { result.versions == old versions }
+  claim if fails {
+    patterns.period_of((old versions).pattern().divisors) fails _
+  }
 
   pattern = versions.pattern()
   cover = pattern.cover()
   var firsts = Map<Outcome, Count>()
   for at, range in cover.ranges {
+    invariant every _, first in firsts { first <= cover.highest() }
     invariant every done in cover.ranges[..at] {
       every count: Count {
         if done.has(count) { versions.is_seen_by(count, firsts) }
@@ -89,6 +109,15 @@ pub fn Survey.of(take versions: Versions) -> Survey {
   }
 
   Survey { versions, cover, firsts }
+}
+
+// Returns the N of "counts 0 to N cover every case".
+pub fn Survey.highest(self) -> Count {
+  claim every range in @cover.ranges { range.high <= result }
+  claim any range in @cover.ranges { range.high == result }
+  claim every count: Count { @versions.has_same_case_up_to(result, count) }
+
+  @cover.highest()
 }
 
 // Whether any count selects the rule at this position.

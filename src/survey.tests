@@ -32,6 +32,7 @@ test "a form that only the largest count selects is found" {
   survey = survey_of("en", "many: n > {max_count - 1}\nother: otherwise")
   expect survey.first_with(:many) == max_count
   expect survey.first_change(:other, :many) == max_count
+  expect survey.highest() == max_count
 }
 
 test "a rule isn't selected if it's impossible or hidden" {
