@@ -2,7 +2,7 @@
 // as in `coins.few = %d monety`.
 import unicode
 import ./forms { Form }
-import ./sections { Line, Mistake }
+import ./sections { Line, Mistake, Section }
 
 // One language's texts, by the message's name and then by form.
 type Translation { texts: Map<Text, Map<Form, Text>> = Map() }
@@ -20,9 +20,19 @@ pub fn is_visible(text: Str) -> Bool {
   text.chars.any(char => not char.is_space() and not unicode.is_default_ignorable(char))
 }
 
+// What the file gives for the form, which may be blank.
+spec fn Translation.given(self, name: Str, form: Form) -> Text? {
+  try (try @texts.get(name)).get(form)
+}
+
+spec fn Catalog.given(self, language: Str, name: Str, form: Form) -> Text? {
+  (try @translations.get(language)).given(name, form)
+}
+
 // Returns none if the text is missing, or if a player would see nothing of it.
 pub fn Catalog.text(self, language: Str, name: Str, form: Form) -> Str? {
-  claim if result is some(found) { is_visible(found) }
+  claim if result is some(found) { is_visible(found) and @given(language, name, form) == found }
+  claim if @given(language, name, form) is some(given) and is_visible(given) { result == given }
 
   translation = try @translations.get(language)
   by_form = try translation.texts.get(name)
@@ -30,7 +40,10 @@ pub fn Catalog.text(self, language: Str, name: Str, form: Form) -> Str? {
   if is_visible(text) { text } else { none }
 }
 
-fn Translation.add(edit self, line: Line) {
+// One line of a section.
+data Entry { name: Str, form: Form, text: Str }
+
+fn parse_entry(line: Line) -> Entry {
   (key, some(text)) = line.text.cut('=') else fail line.mistake("expected MESSAGE.FORM = TEXT")
   (name, some(form_name)) = key.trim().cut_last('.')
     else fail line.mistake("expected a message's name and a form, such as coins.one")
@@ -40,28 +53,116 @@ fn Translation.add(edit self, line: Line) {
 
   form = Form.from_name(form_name)
     else fail line.mistake("expected a form: zero, one, two, few, many or other")
-
-  edit by_form = @texts.get_or_insert(name, Map())
-  if by_form.has(form) {
-    fail line.mistake("{name}.{form.name} is already given above")
-  }
-
-  by_form[form] = text.trim()
+  Entry { name, form, text: text.trim() }
 }
 
-pub fn parse(file: Str) -> Catalog {
+spec fn gives(lines: [Line], name: Str, form: Form, text: Str) -> Bool {
+  any line in lines {
+    parse_entry(line) returns entry
+      and entry.name == name
+      and entry.form == form
+      and entry.text == text
+  }
+}
+
+spec fn mentions(lines: [Line], name: Str) -> Bool {
+  any line in lines { parse_entry(line) returns entry and entry.name == name }
+}
+
+// The translation has all that the lines give, and nothing else.
+spec fn Translation.is_read_from(self, lines: [Line]) -> Bool {
+  (every line in lines {
+    parse_entry(line) returns entry and @given(entry.name, entry.form) == entry.text
+  })
+    and every name, by_form in @texts {
+      mentions(lines, name) and every form, text in by_form { gives(lines, name, form, text) }
+    }
+}
+
+fn Translation.of(lines: [Line]) -> Translation {
+  claim if succeeds { result.is_read_from(lines) }
+
+  var translation = Translation {}
+  for at, line in lines {
+    invariant translation.is_read_from(lines[..at])
+
+    Entry { name, form, text } = parse_entry(line)
+    edit by_form = translation.texts.get_or_insert(name, Map())
+    if by_form.has(form) {
+      fail line.mistake("{name}.{form.name} is already given above")
+    }
+
+    by_form[form] = text
+  }
+
+  translation
+}
+
+spec fn has_translations_of(translations: Map<Text, Translation>, found: [Section]) -> Bool {
+  translations.keys() == found.map(section => section.language) and every section in found {
+    translations.get(section.language) is some(translation)
+      and translation.is_read_from(section.lines)
+  }
+}
+
+fn Catalog.of(found: [Section]) -> Catalog {
+  proved require sections.are_distinct(found)
+  claim if succeeds { has_translations_of(result.translations, found) }
+  claim if succeeds {
+    every name: Text {
+      result.names.has(name) == any section in found { mentions(section.lines, name) }
+    }
+  }
+
   var names = Set<Text>(), translations = Map<Text, Translation>()
-  for section in sections.split(file) {
-    var translation = Translation {}
-    for line in section.lines { translation.add(line) }
+  for at, section in found {
+    invariant has_translations_of(translations, found[..at])
+    invariant every name: Text {
+      names.has(name) == any done in found[..at] { mentions(done.lines, name) }
+    }
+
+    translation = Translation.of(section.lines)
     names.extend(translation.texts.keys())
     translations[section.language] = translation
   }
 
+  Catalog { names: names.keys(), translations }
+}
+
+spec fn file_gives(found: [Section], language: Str, name: Str, form: Form, text: Str) -> Bool {
+  any section in found {
+    section.language == language and gives(section.lines, name, form, text)
+  }
+}
+
+spec fn Catalog.is_read_from(self, found: [Section]) -> Bool {
+  @languages() == found.map(section => section.language)
+    and (every name: Text {
+      @names.has(name) == any section in found { mentions(section.lines, name) }
+    })
+    and every language: Text {
+      every name: Text {
+        every form: Form {
+          every text: Text {
+            (@text(language, name, form) == text)
+              == (is_visible(text) and file_gives(found, language, name, form, text))
+          }
+        }
+      }
+    }
+}
+
+pub fn parse(file: Str) -> Catalog {
+  claim if succeeds {
+    result.is_read_from(sections.split(file)) and not result.names.is_empty()
+  }
+
+  catalog = Catalog.of(sections.split(file))
+
   // With nothing to translate, every language would be called ready.
-  if names.is_empty() {
+  if catalog.names.is_empty() {
     fail Mistake { line_number: 1, message: "the file has no messages" }
   }
 
-  Catalog { names: names.keys(), translations }
+  catalog
 }

@@ -26,3 +26,67 @@ test "a form can't be given twice" {
 }
 
 test "a file with no messages is refused" { expect parse(each("", "[en]")) fails Mistake { .. } }
+
+// Few of each, so that lines often name the same thing. Some differ only by case or by a suffix.
+table Code | text: Str {
+  pt       | "pt"
+  brazil   | "pt-BR"
+  upper    | "PT"
+}
+
+table Name | text: Str {
+  coins    | "coins"
+  upper    | "Coins"
+  dotted   | "coins.one"
+  shop     | "shop.coins"
+}
+
+table Space | text: Str {
+  nothing   | ""
+  blank     | " "
+  mixed     | "\t "
+}
+
+table Wording | text: Str            | shows: Bool {
+  empty       | ""                   | false
+  unseen      | "\u{a0}\u{200f}"     | false
+  plain       | "%d coins"           | true
+  punctuated  | "# [a.one] = %d = b" | true
+  japanese    | "枚"                 | true
+  marked      | "\u{200f}عملة\u{a0}" | true
+}
+
+data ModelLine { code: Code, name: Name, form: Form, wording: Wording, space: Space }
+
+fn ModelLine.written(self) -> Text {
+  space = @space.text
+  "{space}{@name.text}.{@form.name}{space}={space}{@wording.text}{space}\n"
+}
+
+test "a file gives just the texts that are written in it" (lines: List<ModelLine>) {
+  var file = ""
+  for code in Code.all {
+    file += "[{code.text}]\n# coins.one = a comment\n"
+    for line in lines.filter(line => line.code == code) { file += line.written() }
+  }
+
+  places = Set.of(lines.map(line => (line.code, line.name, line.form)))
+  if lines.is_empty() or places.size < lines.size {
+    expect parse(file) fails Mistake { .. }
+    return
+  }
+
+  catalog = parse(file)
+  expect catalog.names.sorted() == Set.of(lines.map(line => "{line.name.text}")).keys().sorted()
+  for code in Code.all {
+    for name in Name.all {
+      for form in Form.all {
+        shown = lines.first_where(line => {
+          line.code == code and line.name == name and line.form == form and line.wording.shows
+        })
+
+        expect catalog.text(code.text, name.text, form) == shown.map(line => line.wording.text)
+      }
+    }
+  }
+}

@@ -27,9 +27,20 @@ fn parse_heading(line: Line) -> Text {
   fail line.mistake("expected a heading such as [en] or [pt-BR]")
 }
 
+pub spec fn are_distinct(sections: [Section]) -> Bool {
+  every at, section in sections {
+    every earlier in 0..at { sections[earlier].language != section.language }
+  }
+}
+
 pub fn split(file: Str) -> List<Section> {
+  claim if succeeds { are_distinct(result) }
+
   var sections = List<Section>(), languages = Set<Text>()
   for index, text in file.lines() {
+    invariant are_distinct(sections)
+      and every section in sections { languages.has(section.language) }
+
     line = Line { number: index + 1, text: text.trim() }
     if line.text.chars.any(is_control) { fail line.mistake("the line has a control character") }
     if line.text.is_blank() or line.text.starts_with("#") { continue }
