@@ -33,11 +33,40 @@ pub spec fn are_distinct(sections: [Section]) -> Bool {
   }
 }
 
+// The numbers of the lines that aren't blank or comments.
+spec fn used_numbers(lines: [Str]) -> [Int] {
+  last = lines.last() else return []
+  above = used_numbers(lines[..lines.size - 1])
+  if last.trim().is_blank() or last.trim().starts_with("#") { above } else { above + [lines.size] }
+}
+
+spec fn Section.numbers(self) -> [Int] { [@line_number] + @lines.map(line => line.number) }
+
+// The heading and the lines are what the file has at their numbers, and no line is a heading.
+spec fn Section.is_copied_from(self, lines: [Str]) -> Bool {
+  lines.get(@line_number - 1) is some(heading)
+    and heading.trim() == "[{@language}]"
+    and every line in @lines {
+      lines.get(line.number - 1) is some(text)
+        and line.text == text.trim()
+        and not line.text.starts_with("[")
+    }
+}
+
 pub fn split(file: Str) -> List<Section> {
   claim if succeeds { are_distinct(result) }
 
+  // No line is lost, changed or moved under another heading.
+  claim if succeeds {
+    result.flat_map(section => section.numbers()) == used_numbers(file.lines())
+      and every section in result { section.is_copied_from(file.lines()) }
+  }
+
+  lines = file.lines()
   var sections = List<Section>(), languages = Set<Text>()
-  for index, text in file.lines() {
+  for index, text in lines {
+    invariant sections.flat_map(section => section.numbers()) == used_numbers(lines[..index])
+    invariant every section in sections { section.is_copied_from(lines) }
     invariant are_distinct(sections)
       and every section in sections { languages.has(section.language) }
 
