@@ -8,7 +8,6 @@ import ./legacy { Legacy }
 import ./old_choice
 import ./patterns { PeriodTooLong }
 import ./report { Report }
-import ./review { Review }
 import ./rule_file
 import ./sections { Mistake }
 import ./survey { Survey, Versions }
@@ -72,21 +71,17 @@ fn survey_language(language: Str, rules: Table) -> Survey {
   }
 }
 
+fn survey_all(all_tables: Map<Text, Table>) -> Map<Text, Survey> {
+  var surveys = Map<Text, Survey>()
+  for language, rules in all_tables { surveys[language] = survey_language(language, rules) }
+  surveys
+}
+
 fn check(rules: cli.File, messages: cli.File) -> u8 {
   all_tables = load(rules, rule_file.parse)
   texts = load(messages, catalog.parse)
-
-  var verdicts = Report.new()
-  for language, chooser in all_tables {
-    surveyed = survey_language(language, chooser)
-    verdicts.add_review(language, surveyed, Review.of(surveyed, texts, language))
-  }
-
-  for language in texts.languages() {
-    if not all_tables.has(language) { verdicts.add_without_rules(language) }
-  }
-
-  print(verdicts.text + verdicts.summary())
+  verdicts = Report.of(survey_all(all_tables), texts)
+  print(verdicts.text())
   if verdicts.is_all_ready() { 0 } else { Problem.untranslated.exit_code }
 }
 

@@ -1,46 +1,139 @@
 // Words the verdict on each language. Counts have no separators, so they can be passed to `say`.
-import ./review { Review }
+import ./catalog { Catalog }
+import ./forms { Count }
+import ./review { Change, Gap, Review }
 import ./survey { Survey }
+import ./tables { Rule, Table }
 
-pub type Report { pub readonly text: Text = "", languages: Size = 0, ready: Size = 0 }
+// `details` has an indented line for each finding.
+pub data Verdict { language: Text, is_ready: Bool, details: Text }
+pub type Report { pub readonly verdicts: List<Verdict> }
 
-pub fn Report.new() -> Report { Report {} }
-
-pub fn Report.is_all_ready(self) -> Bool { @ready == @languages }
-
-fn Report.add_verdict(edit self, language: Str, is_ready: Bool) {
-  @languages += 1
-  if is_ready { @ready += 1 }
-  @text.add("{language}: {if is_ready { "ready" } else { "not ready" }}\n")
+fn range_line(survey: Survey) -> Text {
+  "  counts 0 to {survey.highest()} cover every case (period {survey.cover.period})\n"
 }
 
-fn Report.add_detail(edit self, detail: Str) { @text.add("  {detail}\n") }
+fn new_line(language: Str) -> Text { "  new: the old module doesn't know {language}\n" }
 
-pub fn Report.add_review(edit self, language: Str, survey: Survey, findings: Review) {
-  @add_verdict(language, findings.is_ready())
+fn change_line(change: Change) -> Text {
+  "  changed: {change.was.name} becomes {change.now.name}, first at {change.count}\n"
+}
 
-  @add_detail("counts 0 to {survey.highest()} cover every case (period {survey.cover.period})")
-  if survey.versions.before is none { @add_detail("new: the old module doesn't know {language}") }
+fn unselected_line(rules: [Rule], position: Size) -> Text {
+  rule = rules[position]
+  "  never selected: the rule for {rule.form.name} on line {rule.line_number}\n"
+}
 
-  for change in findings.changes {
-    @add_detail("changed: {change.was.name} becomes {change.now.name}, first at {change.count}")
-  }
+fn gap_line(gap: Gap) -> Text {
+  "  missing text: {gap.name}.{gap.form.name}, first needed at {gap.count}\n"
+}
 
-  for position in findings.unselected_rules {
-    rule = survey.versions.after.rules[position]
-    @add_detail("never selected: the rule for {rule.form.name} on line {rule.line_number}")
-  }
+fn add_each<T>(edit text: Text, items: [T], word: fn(T) -> Text) {
+  claim text.bytes == (old text).bytes + items.flat_map(item => word(item).bytes)
 
-  for gap in findings.gaps {
-    @add_detail("missing text: {gap.name}.{gap.form.name}, first needed at {gap.count}")
+  for at, item in items {
+    invariant text.bytes == (old text).bytes + items[..at].flat_map(done => word(done).bytes)
+
+    text += word(item)
   }
 }
 
-pub fn Report.add_without_rules(edit self, language: Str) {
-  @add_verdict(language, false)
-  @add_detail("no rules")
+fn details_of(language: Str, survey: Survey, findings: Review) -> Text {
+  // Each finding gets one line, and there are no others.
+  claim result.bytes
+    == range_line(survey).bytes
+      + (if survey.versions.before is none { new_line(language).bytes } else { [] })
+      + findings.changes.flat_map(change => change_line(change).bytes)
+      + findings.unselected_rules.flat_map(
+        at => unselected_line(survey.versions.after.rules, at).bytes
+      )
+      + findings.gaps.flat_map(gap => gap_line(gap).bytes)
+
+  var details = range_line(survey)
+  if survey.versions.before is none { details += new_line(language) }
+  add_each(edit details, findings.changes, change => change_line(change))
+  add_each(
+    edit details,
+    findings.unselected_rules,
+    at => unselected_line(survey.versions.after.rules, at),
+  )
+  add_each(edit details, findings.gaps, gap => gap_line(gap))
+  details
 }
 
-pub fn Report.summary(self) -> Text {
-  "{@ready} of {@languages.with_noun("language", "languages")} ready\n"
+// Whether a player would see every message at every count.
+pub spec fn has_every_text(rules: Table, texts: Catalog, language: Str) -> Bool {
+  every name in texts.names {
+    every count: Count { texts.text(language, name, rules.form(count)) is not none }
+  }
+}
+
+fn Verdict.of(language: Str, survey: Survey, texts: Catalog) -> Verdict {
+  claim result.language == language
+  claim result.is_ready == has_every_text(survey.versions.after, texts, language)
+  claim result.details == details_of(language, survey, Review.of(survey, texts, language))
+
+  findings = Review.of(survey, texts, language)
+  Verdict {
+    language,
+    is_ready: findings.is_ready(),
+    details: details_of(language, survey, findings),
+  }
+}
+
+pub spec fn is_launchable(language: Str, surveys: Map<Text, Survey>, texts: Catalog) -> Bool {
+  surveys.get(language) is some(survey) and has_every_text(survey.versions.after, texts, language)
+}
+
+pub fn Report.of(surveys: Map<Text, Survey>, texts: Catalog) -> Report {
+  // Every language of either file gets a verdict, and no other does.
+  claim result.verdicts.map(verdict => verdict.language)
+    == surveys.keys() + texts.languages().filter(language => not surveys.has(language))
+  claim every verdict in result.verdicts {
+    verdict.is_ready == is_launchable(verdict.language, surveys, texts)
+  }
+
+  claim every verdict in result.verdicts {
+    if surveys.get(verdict.language) is some(survey) {
+      verdict == Verdict.of(verdict.language, survey, texts)
+    }
+  }
+
+  var verdicts = List<Verdict>()
+  for language, survey in surveys { verdicts.push(Verdict.of(language, survey, texts)) }
+  for language in texts.languages() {
+    if not surveys.has(language) {
+      verdicts.push(Verdict { language, is_ready: false, details: "  no rules\n" })
+    }
+  }
+
+  Report { verdicts }
+}
+
+pub fn Report.is_all_ready(self) -> Bool { @verdicts.all(verdict => verdict.is_ready) }
+
+fn Verdict.text(self) -> Text {
+  claim result
+    == if @is_ready {
+      "{@language}: ready\n{@details}"
+    } else {
+      "{@language}: not ready\n{@details}"
+    }
+
+  "{@language}: {if @is_ready { "ready" } else { "not ready" }}\n{@details}"
+}
+
+fn summary(ready: Size, languages: Size) -> Text {
+  "{ready} of {languages.with_noun("language", "languages")} ready\n"
+}
+
+pub fn Report.text(self) -> Text {
+  claim result.bytes
+    == @verdicts.flat_map(verdict => verdict.text().bytes)
+      + summary(@verdicts.count(verdict => verdict.is_ready), @verdicts.size).bytes
+
+  var text = ""
+  add_each(edit text, @verdicts, verdict => verdict.text())
+  text += summary(@verdicts.count(verdict => verdict.is_ready), @verdicts.size)
+  text
 }
