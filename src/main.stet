@@ -2,7 +2,7 @@
 import cli
 import io
 import system
-import ./catalog
+import ./catalog { Catalog }
 import ./forms { Count }
 import ./legacy { Legacy }
 import ./old_choice
@@ -33,6 +33,8 @@ table Problem  | exit_code: u8 {
 type Failure { problem: Problem, message: Text }
 
 fn load<T: Owned>(file: cli.File, parse: fn(Str) -> T fails Mistake) -> T {
+  claim if fails { fails Failure { problem: :bad_input, .. } }
+
   text = io.read_text(file.path()) catch e { fail Failure { problem: :bad_input, message: "{e}" } }
   parse(text) catch e {
     fail Failure { problem: :bad_input, message: "{file.text()}:{e.line_number}: {e.message}" }
@@ -40,6 +42,8 @@ fn load<T: Owned>(file: cli.File, parse: fn(Str) -> T fails Mistake) -> T {
 }
 
 fn print(output: Str) {
+  claim if succeeds { io.printed() == output.bytes and io.with_stdout never failed }
+
   io.with_stdout(add => add(output)) catch e {
     fail Failure { problem: :lost_output, message: "the output is incomplete: {e}" }
   }
@@ -56,6 +60,13 @@ fn warn_if_slow(language: Str, versions: Versions) {
 }
 
 fn survey_language(language: Str, rules: Table) -> Survey {
+  claim if succeeds { result.versions.after == rules }
+  claim if succeeds {
+    any old_choice.load(asked) returned choice {
+      asked == language and result.versions.before == choice
+    }
+  }
+
   {
     versions = Versions { before: old_choice.load(language), after: rules }
     warn_if_slow(language, versions)
@@ -71,15 +82,44 @@ fn survey_language(language: Str, rules: Table) -> Survey {
   }
 }
 
+// Each survey compares a language's own rules with the old module's choice for that language.
+spec fn are_surveys_of(surveys: Map<Text, Survey>, all_tables: Map<Text, Table>) -> Bool {
+  every language, survey in surveys {
+    all_tables.get(language) == survey.versions.after
+      and any old_choice.load(asked) returned choice {
+        asked == language and survey.versions.before == choice
+      }
+  }
+}
+
 fn survey_all(all_tables: Map<Text, Table>) -> Map<Text, Survey> {
+  claim if succeeds { result.keys() == all_tables.keys() }
+  claim if succeeds { are_surveys_of(result, all_tables) }
+
   var surveys = Map<Text, Survey>()
   for language, rules in all_tables { surveys[language] = survey_language(language, rules) }
   surveys
 }
 
-fn check(rules: cli.File, messages: cli.File) -> u8 {
-  all_tables = load(rules, rule_file.parse)
-  texts = load(messages, catalog.parse)
+spec fn can_launch(all_tables: Map<Text, Table>, texts: Catalog) -> Bool {
+  (every language in texts.languages() { all_tables.has(language) })
+    and every language, rules in all_tables { report.has_every_text(rules, texts, language) }
+}
+
+fn check(all_tables: Map<Text, Table>, texts: Catalog) -> u8 {
+  // It gives 0 just when no player, in any language of either file, could meet a missing message.
+  claim if succeeds {
+    result == if can_launch(all_tables, texts) { 0 } else { 1 }
+  }
+
+  claim never fails Failure { problem: :untranslated, .. }
+
+  claim if succeeds {
+    any survey_all(asked) returned surveys {
+      identical(asked, all_tables) and io.printed() == Report.of(surveys, texts).text().bytes
+    }
+  }
+
   verdicts = Report.of(survey_all(all_tables), texts)
   print(verdicts.text())
   if verdicts.is_all_ready() { 0 } else { Problem.untranslated.exit_code }
@@ -109,10 +149,37 @@ fn say(rules: cli.File, messages: cli.File, language: Str, name: Str, counts: [C
   0
 }
 
+// Whether the tables and texts are what the two files were read to hold.
+spec fn were_loaded(
+  rules: cli.File,
+  all_tables: Map<Text, Table>,
+  messages: cli.File,
+  texts: Catalog,
+) -> Bool {
+  (any io.read_text(path, _) returned file {
+    path == rules.path() and rule_file.parse(file) returns parsed and identical(parsed, all_tables)
+  })
+    and any io.read_text(path, _) returned file {
+      path == messages.path() and catalog.parse(file) returns parsed and identical(parsed, texts)
+    }
+}
+
 fn main() -> u8 {
+  claim before check(all_tables, texts) {
+    any cli.read<Command>(_, _, _, _, _) returned command {
+      command is :check(rules, messages) and were_loaded(rules, all_tables, messages, texts)
+    }
+  }
+
+  // The exit code is the one that `check` chose, and is 2 or 3 if it came to no verdict.
+  claim every check(_, _) returned code { result == code }
+  claim not (cli.read<Command> returned :check(_, _)) or check returned _ or result is 2 | 3
+
+  claim never uses Stdout except [check, say, cli.read, cli.report]
+
   command = cli.read<Command>("plurals") catch e { return cli.report(e) }
   match command {
-    :check(rules, messages) => check(rules, messages)
+    :check(rules, messages) => check(load(rules, rule_file.parse), load(messages, catalog.parse))
     :say(rules, messages, language, name, counts) => say(rules, messages, language, name, counts)
   } catch failure {
     io.report(failure.problem.exit_code, "plurals: {system.unquoted_line(failure.message)}")
