@@ -125,9 +125,41 @@ fn check(all_tables: Map<Text, Table>, texts: Catalog) -> u8 {
   if verdicts.is_all_ready() { 0 } else { Problem.untranslated.exit_code }
 }
 
-fn say(rules: cli.File, messages: cli.File, language: Str, name: Str, counts: [Count]) -> u8 {
-  all_tables = load(rules, rule_file.parse)
-  texts = load(messages, catalog.parse)
+// What the old module has filled in so far, and the counts that it was given.
+spec fn filled_lines() -> [u8] {
+  Legacy.fill.calls.flat_map(call => (call.result else "").bytes + ['\n'])
+}
+
+spec fn filled_counts() -> [Count] { Legacy.fill.calls.map(call => call.args.count) }
+
+fn say(
+  all_tables: Map<Text, Table>,
+  texts: Catalog,
+  language: Str,
+  name: Str,
+  counts: [Count],
+) -> u8 {
+  // Each line is the old module's filling of the text that the rules select for that count.
+  claim if succeeds {
+    result == 0 and io.printed() == filled_lines() and filled_counts() == counts
+  }
+
+  claim before Legacy.fill(text, count) {
+    all_tables.get(language) is some(rules)
+      and texts.text(language, name, rules.form(count)) == text
+  }
+
+  // In a language that `check` calls ready, only lost output can keep a message from being said.
+  claim if all_tables.get(language) is some(rules)
+      and report.has_every_text(rules, texts, language)
+      and texts.names.has(name) {
+    succeeds or fails Failure { problem: :lost_output, .. }
+  }
+
+  claim if fails {
+    fails Failure { problem: :lost_output, .. } or print never called
+  }
+
   chooser = all_tables.get(language)
     else fail Failure { problem: :bad_input, message: "there are no rules for {language}" }
   if not texts.names.has(name) {
@@ -135,7 +167,9 @@ fn say(rules: cli.File, messages: cli.File, language: Str, name: Str, counts: [C
   }
 
   var output = ""
-  for count in counts {
+  for at, count in counts {
+    invariant output.bytes == filled_lines() and filled_counts() == counts[..at]
+
     form = chooser.form(count)
     text = texts.text(language, name, form) else fail Failure {
       problem: :untranslated,
@@ -171,6 +205,16 @@ fn main() -> u8 {
     }
   }
 
+  claim before say(all_tables, texts, language, name, counts) {
+    any cli.read<Command>(_, _, _, _, _) returned command {
+      command is :say(rules, messages, given_language, given_name, given_counts)
+        and were_loaded(rules, all_tables, messages, texts)
+        and language == given_language
+        and name == given_name
+        and counts == given_counts
+    }
+  }
+
   // The exit code is the one that `check` chose, and is 2 or 3 if it came to no verdict.
   claim every check(_, _) returned code { result == code }
   claim not (cli.read<Command> returned :check(_, _)) or check returned _ or result is 2 | 3
@@ -180,7 +224,8 @@ fn main() -> u8 {
   command = cli.read<Command>("plurals") catch e { return cli.report(e) }
   match command {
     :check(rules, messages) => check(load(rules, rule_file.parse), load(messages, catalog.parse))
-    :say(rules, messages, language, name, counts) => say(rules, messages, language, name, counts)
+    :say(rules, messages, language, name, counts) =>
+      say(load(rules, rule_file.parse), load(messages, catalog.parse), language, name, counts)
   } catch failure {
     io.report(failure.problem.exit_code, "plurals: {system.unquoted_line(failure.message)}")
   }
