@@ -1,0 +1,240 @@
+// Generated games, and what the command should answer for them. The model evaluates rules in its
+// own way, and asks the C module about every count in turn.
+import server/scenarios { CommandResult }
+import ./forms { Count, Form }
+import ./legacy { Declaration, Legacy }
+
+pub fn refusal(exit_code: u8, message: Str) -> CommandResult {
+  CommandResult { exit_code, stderr: "plurals: {message}\n" }
+}
+
+// The largest threshold is 15 and the longest period is 300, so these go through each case three
+// times.
+const model_counts = 1000
+
+type Small = Int where 0 <= it <= 12
+type Width = Int where 0 <= it <= 2
+
+table Operand | text: Str | divisor: Int? {
+  plain       | "n"       | none
+  by_three    | "n % 3"   | 3
+  by_four     | "n % 4"   | 4
+  by_ten      | "n%10"    | 10
+  by_hundred  | "n % 100" | 100
+}
+
+type Comparison = inside(Width) | outside(Width) | below | at_most | above | at_least
+data ModelTest { operand: Operand, comparison: Comparison, number: Small }
+
+fn ModelTest.written(self) -> Text {
+  "{@operand.text} " + match @comparison {
+    :inside(width) => "= {@number}..{@number + width}"
+    :outside(width) => "!= {@number}, {@number + width}"
+    :below => "< {@number}"
+    :at_most => "<= {@number}"
+    :above => "> {@number}"
+    :at_least => ">= {@number}"
+  }
+}
+
+fn ModelTest.passes(self, n: Int) -> Bool {
+  value = if @operand.divisor is some(divisor) { n % divisor } else { n }
+  match @comparison {
+    :inside(width) => @number <= value <= @number + width
+    :outside(width) => value != @number and value != @number + width
+    :below => value < @number
+    :at_most => value <= @number
+    :above => value > @number
+    :at_least => value >= @number
+  }
+}
+
+// Returns the count from which the answer depends only on remainders.
+fn ModelTest.last_threshold(self) -> Int {
+  if @operand != :plain { return 0 }
+  match @comparison {
+    :inside(width) | :outside(width) => @number + width + 1
+    :at_most | :above => @number + 1
+    :below | :at_least => @number
+  }
+}
+
+data ModelRule { form: Form, first: ModelTest, also: ModelTest?, instead: ModelTest? }
+
+fn ModelRule.written(self) -> Text {
+  var line = "{@form.name}: {@first.written()}"
+  if @also is some(also) { line += " and {also.written()}" }
+  if @instead is some(instead) { line += " or {instead.written()}" }
+  line + "\n"
+}
+
+fn ModelRule.passes(self, n: Int) -> Bool {
+  if @instead is some(instead) and instead.passes(n) { return true }
+  if @also is some(also) and not also.passes(n) { return false }
+  @first.passes(n)
+}
+
+type Code = ar | cs | en | fr | ja | ru | xx
+type Message = coins | lives | keys
+type ModelRules = List<ModelRule> where it.size <= 6
+
+// A text that the translator hasn't written. Its line is blank, or is left out.
+data Hole { message: Message, form: Form, is_left_out: Bool }
+type Holes = List<Hole> where it.size <= 8
+
+type File = rules | messages
+
+pub data ModelLanguage {
+  code: Code,
+  rules: ModelRules,
+  fallback: Form,
+  holes: Holes,
+  forgotten_in: File?,
+}
+
+fn ModelLanguage.forms(self) -> List<Form> { @rules.map(rule => rule.form) + [@fallback] }
+
+fn ModelLanguage.select(self, n: Int) -> Int {
+  @rules.find_where(rule => rule.passes(n)) else @rules.size
+}
+
+fn ModelLanguage.hole(self, message: Message, form: Form) -> Hole? {
+  @holes.first_where(hole => hole.message == message and hole.form == form)
+}
+
+// Each text names its place, so one that's taken from anywhere else is noticed.
+fn ModelLanguage.text(self, message: Message, form: Form) -> Text? {
+  if @forgotten_in == :messages or @hole(message, form) is not none { return none }
+  "%d {@code.name} {message.name} {form.name}"
+}
+
+fn ModelLanguage.range_line(self) -> Text {
+  declared = Legacy.declaration(@code.name) else Declaration { threshold: 0, divisors: [] }
+  var threshold = Int(declared.threshold), divisors = declared.divisors.map(divisor => Int(divisor))
+  for rule in @rules {
+    for used in [some(rule.first), rule.also, rule.instead].filter_map(used => used) {
+      threshold = max(threshold, used.last_threshold())
+      divisors.push(used.operand.divisor else 1)
+    }
+  }
+
+  var period = 1
+  while divisors.any(divisor => period % divisor != 0) { period += 1 }
+  "  counts 0 to {threshold + period - 1} cover every case (period {period})"
+}
+
+// Returns the report's lines about a language whose first rule is on the given line.
+fn ModelLanguage.expected(self, first_line: Int, messages: [Message]) -> List<Text> {
+  forms = @forms()
+  chosen = List.filled_by(model_counts, n => @select(n))
+
+  var details: List<Text> = [@range_line()]
+  if @code == :xx {
+    details.push("  new: the old module doesn't know xx")
+  } else {
+    var seen = Set<(Form, Form)>()
+    for n, was in Legacy.choose(@code.name, List.filled_by(model_counts, n => Count(n))) {
+      now = forms[chosen[n]]
+      if was == now or seen.has((was, now)) { continue }
+      seen.add((was, now))
+      details.push("  changed: {was.name} becomes {now.name}, first at {n}")
+    }
+  }
+
+  for at, form in forms {
+    if chosen.has(at) { continue }
+    details.push("  never selected: the rule for {form.name} on line {first_line + at}")
+  }
+
+  var verdict = "ready"
+  for form in Form.all {
+    n = chosen.find_where(at => forms[at] == form) else continue
+    for message in messages {
+      if @text(message, form) is not none { continue }
+      details.push("  missing text: {message.name}.{form.name}, first needed at {n}")
+      verdict = "not ready"
+    }
+  }
+
+  details.insert(0, "{@code.name}: {verdict}")
+  details
+}
+
+type Languages = List<ModelLanguage> where 1 <= it.size <= 4
+type MessageCount = Int where 1 <= it <= 3
+
+pub data ModelGame { languages: Languages, message_count: MessageCount }
+
+// A language has only one section in a file, so only its first drawing counts.
+fn ModelGame.languages_in(self, file: File) -> List<ModelLanguage> {
+  var codes = List<Code>(), found = List<ModelLanguage>()
+  for language in @languages {
+    if not codes.has(language.code) and language.forgotten_in != file { found.push(language) }
+    codes.push(language.code)
+  }
+
+  // The files list their languages in different orders.
+  if file == :rules { found } else { found.reversed() }
+}
+
+// Returns the message and form of each line in the language's section of the message file.
+fn ModelGame.lines_of(self, language: ModelLanguage) -> List<(Message, Form)> {
+  Form.all
+    .flat_map(form => Message.all[..@message_count].map(message => (message, form)))
+    .filter(((message, form)) => language.hole(message, form)?.is_left_out != true)
+}
+
+// Returns the messages in the order that the file first mentions them.
+fn ModelGame.messages(self) -> List<Message> {
+  var messages = List<Message>()
+  for language in @languages_in(:messages) {
+    for (message, _) in @lines_of(language) { messages.push_unique(message) }
+  }
+
+  messages
+}
+
+pub fn ModelGame.rule_file(self) -> Text {
+  var file = ""
+  for language in @languages_in(:rules) {
+    file += "[{language.code.name}]\n"
+    for rule in language.rules { file += rule.written() }
+    file += "{language.fallback.name}: otherwise\n"
+  }
+
+  file
+}
+
+pub fn ModelGame.message_file(self) -> Text {
+  var file = ""
+  for language in @languages_in(:messages) {
+    file += "[{language.code.name}]\n"
+    for (message, form) in @lines_of(language) {
+      file += "{message.name}.{form.name} = {language.text(message, form) else ""}\n"
+    }
+  }
+
+  file
+}
+
+pub fn ModelGame.expected_check(self) -> CommandResult {
+  messages = @messages()
+  if messages.is_empty() { return refusal(2, "messages:1: the file has no messages") }
+
+  var lines = List<Text>(), heading_line = 1
+  for language in @languages_in(:rules) {
+    lines.append(language.expected(heading_line + 1, messages))
+    heading_line += language.rules.size + 2
+  }
+
+  for language in @languages_in(:messages) {
+    if language.forgotten_in == :rules {
+      lines.append(["{language.code.name}: not ready", "  no rules"])
+    }
+  }
+
+  ready = lines.count(line => line.ends_with(": ready"))
+  total = ready + lines.count(line => line.ends_with(": not ready"))
+  lines.push("{ready} of {total} {if total == 1 { "language" } else { "languages" }} ready")
+  CommandResult { exit_code: if ready == total { 0 } else { 1 }, stdout: lines.join("\n") + "\n" }
+}
