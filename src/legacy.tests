@@ -1,5 +1,6 @@
 // These tests call the real C module, in its sandbox.
 import ./forms { max_count }
+import ./model
 
 test "the old module chooses by remainders" {
   expect Legacy.choose("en", [0, 1, 22]) == [:other, :one, :other]
@@ -28,4 +29,18 @@ test "a translation is never treated as a printf format" {
 
 test "a long message isn't cut short" {
   expect Legacy.fill("%d ".repeat(50_000), 123_456) == "123456 ".repeat(50_000)
+}
+
+table Piece    | text: Str {
+  percent      | "%"
+  letter       | "d"
+  count        | "%d"
+  other_format | "%n"
+  space        | " "
+  wide         | "枚"
+}
+
+test "any text is filled in as the module's header says" (pieces: List<Piece>, count: Count) {
+  text = pieces.map(piece => piece.text).join("")
+  expect Legacy.fill(text, count) == model.filled(text, count)
 }

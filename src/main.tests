@@ -1,6 +1,7 @@
 // These tests run the real main, and the real C module, on a simulated machine.
 import server/scenarios { CommandResult, run_command, write_file }
-import ./model { ModelGame, ModelLanguage, refusal }
+import ./forms { Count, max_count }
+import ./model { Message, ModelGame, ModelLanguage, refusal }
 
 const example_rules: [u8] = embed "../example/rules.txt"
 const example_messages: [u8] = embed "../example/messages.txt"
@@ -125,4 +126,27 @@ test "check agrees with trying every count" (language: ModelLanguage) with scena
 test "check agrees with the model on several languages and messages" (game: ModelGame)
     with scenarios {
   expect_check_agrees(game)
+}
+
+test "say has every text of a ready language, and lacks one of any other" (
+  game: ModelGame,
+  drawn: List<Count>,
+) with scenarios {
+  // The first 320 counts have every case of the model's rules.
+  counts = List.filled_by(320, n => Count(n)) + drawn + [max_count]
+  operands = counts.map(count => "{count}").join(" ")
+  with_game(game, () => {
+    verdicts = run_command("check rules messages").stdout.lines().map(line => "{line}")
+    for language in game.languages {
+      var said = 0
+      for message in Message.all {
+        outcome = run_command("say rules messages {language.code.name} {message.name} {operands}")
+        expect outcome == game.expected_say(language.code, message, counts)
+        if outcome.exit_code == 0 { said += 1 }
+      }
+
+      expect verdicts.has("{language.code.name}: ready")
+        == (said > 0 and said == game.messages().size)
+    }
+  })
 }

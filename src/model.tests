@@ -74,8 +74,14 @@ fn ModelRule.passes(self, n: Int) -> Bool {
   @first.passes(n)
 }
 
-type Code = ar | cs | en | fr | ja | ru | xx
-type Message = coins | lives | keys
+pub type Code = ar | cs | en | fr | ja | ru | xx
+
+pub table Message | ending: Str {
+  coins           | "монет"
+  lives           | "%d%% of %%d"
+  keys            | "%s = 5%"
+}
+
 type ModelRules = List<ModelRule> where it.size <= 6
 
 // A text that the translator hasn't written. Its line is blank, or is left out.
@@ -105,7 +111,7 @@ fn ModelLanguage.hole(self, message: Message, form: Form) -> Hole? {
 // Each text names its place, so one that's taken from anywhere else is noticed.
 fn ModelLanguage.text(self, message: Message, form: Form) -> Text? {
   if @forgotten_in == :messages or @hole(message, form) is not none { return none }
-  "%d {@code.name} {message.name} {form.name}"
+  "%d {@code.name} {message.name} {form.name} {message.ending}"
 }
 
 fn ModelLanguage.range_line(self) -> Text {
@@ -185,7 +191,7 @@ fn ModelGame.lines_of(self, language: ModelLanguage) -> List<(Message, Form)> {
 }
 
 // Returns the messages in the order that the file first mentions them.
-fn ModelGame.messages(self) -> List<Message> {
+pub fn ModelGame.messages(self) -> List<Message> {
   var messages = List<Message>()
   for language in @languages_in(:messages) {
     for (message, _) in @lines_of(language) { messages.push_unique(message) }
@@ -215,6 +221,36 @@ pub fn ModelGame.message_file(self) -> Text {
   }
 
   file
+}
+
+// The old module's filling, as legacy/plural.h describes it.
+pub fn filled(text: Str, count: Count) -> Text {
+  text.split_text("%%").map(part => part.replace("%d", "{count}")).join("%")
+}
+
+pub fn ModelGame.expected_say(
+  self,
+  code: Code,
+  message: Message,
+  counts: [Count],
+) -> CommandResult {
+  if @messages().is_empty() { return refusal(2, "messages:1: the file has no messages") }
+  with_rules = @languages_in(:rules)
+  language = with_rules.first_where(language => language.code == code)
+    else return refusal(2, "there are no rules for {code.name}")
+  if not @messages().has(message) { return refusal(2, "there's no message named {message.name}") }
+
+  var stdout = ""
+  for count in counts {
+    form = language.forms()[language.select(count)]
+    text = language.text(message, form) else return refusal(
+      1,
+      "{code.name} has no text for {message.name}.{form.name}, which {count} selects",
+    )
+    stdout += "{filled(text, count)}\n"
+  }
+
+  CommandResult { stdout }
 }
 
 pub fn ModelGame.expected_check(self) -> CommandResult {
