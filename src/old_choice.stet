@@ -43,6 +43,27 @@ fn OldChoice.audit(self, language: Str) {
 
 // Returns none if the old module doesn't know the language.
 pub fn load(language: Str) -> OldChoice? {
+  claim if succeeds {
+    any Legacy.declaration(asked) returned declared {
+      asked == language and (result is none) == (declared is none)
+    }
+  }
+
+  // The choice agrees with every answer that the old module gave, in the audit too.
+  claim if succeeds and result is some(loaded) {
+    every Legacy.choose(asked, counts) returned forms {
+      asked == language and every at, count in counts { loaded.form(count) == forms[at] }
+    }
+  }
+
+  // It has a form for each count below the declared threshold, and for each remainder after.
+  claim if succeeds and result is some(loaded) {
+    any Legacy.declaration(_) returned some(declared) {
+      loaded.early.size == declared.threshold
+        and patterns.is_least_common_multiple(loaded.repeating.size, declared.divisors)
+    }
+  }
+
   Declaration { threshold, divisors } = try Legacy.declaration(language)
   period = patterns.period_of(divisors)
   choice = OldChoice {

@@ -1,10 +1,25 @@
 import ./forms { max_count }
 
+const known_languages: List<Text> = ["ar", "cs", "de", "en", "fr", "ja", "pl", "ru"]
+
 test "each declaration in the old module is true of its code" {
-  language = each("ar", "cs", "de", "en", "fr", "ja", "pl", "ru")
+  language = each(known_languages)
   choice = load(language) else panic("the old module knows {language}")
   counts = counts_from(0, 200_000) + counts_from(max_count - 999, 1000)
   expect counts.map(count => choice.form(count)) == Legacy.choose(language, counts)
+}
+
+test "each declaration holds at any count" (counts: List<Count>) {
+  for language in known_languages {
+    choice = load(language) else panic("the old module knows {language}")
+    expect counts.map(count => choice.form(count)) == Legacy.choose(language, counts)
+  }
+}
+
+test "the tests above have every two-letter language that the old module knows" {
+  letters = "abcdefghijklmnopqrstuvwxyz".char_list()
+  codes = letters.flat_map(first => letters.map(second => "{first}{second}"))
+  expect codes.filter(code => Legacy.declaration(code) is not none) == known_languages
 }
 
 test "a language that the old module doesn't know has no old choice" { expect load("sl") is none }
