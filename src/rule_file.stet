@@ -92,7 +92,15 @@ fn parse_rule(line: Line) -> Rule {
   Rule { form, alternatives, line_number: line.number }
 }
 
+// The table has a rule for each line, in order.
+spec fn is_read_from(made: Table, lines: [Line]) -> Bool {
+  made.rules.size == lines.size
+    and every at, line in lines { parse_rule(line) returns rule and made.rules[at] == rule }
+}
+
 fn parse_table(section: Section) -> Table {
+  claim if succeeds { is_read_from(result, section.lines) }
+
   rules = section.lines.map(line => parse_rule(line) catch e { fail line.mistake(e.message) })
   Table.of(rules) else fail Mistake {
     line_number: section.line_number,
@@ -102,6 +110,16 @@ fn parse_table(section: Section) -> Table {
 
 // Returns each language's table, in the file's order.
 pub fn parse(file: Str) -> Map<Text, Table> {
+  claim if succeeds {
+    result.keys() == sections.split(file).map(section => section.language)
+  }
+
+  claim if succeeds {
+    every section in sections.split(file) {
+      result.get(section.language) is some(made) and is_read_from(made, section.lines)
+    }
+  }
+
   var tables = Map<Text, Table>()
   for section in sections.split(file) { tables[section.language] = parse_table(section) }
   tables

@@ -66,3 +66,85 @@ test "a damaged file is read or refused, without a panic" (position: u8, char: C
   at = Int(position) % file.size
   _ = parse("{file[..at]}{char}{file[at + 1..]}") catch Mistake(_) { return }
 }
+
+// The model of the whole command only has small numbers, and at most three tests in a rule. These
+// have any numbers, and any number of tests.
+table Operator | text: Str {
+  equal        | "="
+  unequal      | "!="
+  below        | "<"
+  at_most      | "<="
+  above        | ">"
+  at_least     | ">="
+}
+
+data DrawnTest {
+  is_after_or: Bool,
+  divisor: Divisor?,
+  operator: Operator,
+  number: Count,
+  more: List<Range>,
+}
+
+type DrawnTests = List<DrawnTest> where 1 <= it.size <= 6
+
+fn DrawnTest.written(self, space: Str) -> Text {
+  var text = if @divisor is some(divisor) { "n{space}%{space}{divisor}" } else { "n" }
+  text += "{space}{@operator.text}{space}{@number}"
+  if @operator is :equal | :unequal {
+    for range in @more {
+      text += "{space},{space}{range.low}{space}..{space}{range.high}"
+    }
+  }
+
+  text
+}
+
+fn DrawnTest.passes(self, count: Count) -> Bool {
+  value = if @divisor is some(divisor) { count % divisor } else { count }
+  is_listed = value == @number or @more.any(range => range.low <= value <= range.high)
+  match @operator {
+    :equal => is_listed
+    :unequal => not is_listed
+    :below => value < @number
+    :at_most => value <= @number
+    :above => value > @number
+    :at_least => value >= @number
+  }
+}
+
+fn passes(tests: [DrawnTest], count: Count) -> Bool {
+  var so_far = tests[0].passes(count)
+  for next in tests[1..] {
+    if next.is_after_or and so_far { return true }
+    so_far = (next.is_after_or or so_far) and next.passes(count)
+  }
+
+  so_far
+}
+
+test "a rule means what it says, next to each of its numbers" (
+  tests: DrawnTests,
+  drawn: Count,
+  is_spaced: Bool,
+) {
+  space = if is_spaced { " \t" } else { "" }
+  var condition = tests[0].written(space)
+  for next in tests[1..] {
+    condition += " {if next.is_after_or { "or" } else { "and" }} {next.written(space)}"
+  }
+
+  var numbers: List<Count> = [0, drawn, max_count]
+  for used in tests {
+    numbers.append([used.number, used.divisor else 0])
+    for range in used.more { numbers.append([range.low, range.high]) }
+  }
+
+  parsed = parse("[xx]\none:{space}{condition}\nother: otherwise")
+  for number in numbers {
+    for step in -1..=1 {
+      count = Count.of(number.checked_add(step) else continue) else continue
+      expect (parsed["xx"].form(count) == :one) == passes(tests, count)
+    }
+  }
+}

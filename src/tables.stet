@@ -46,6 +46,11 @@ pub fn Table.select(self, count: Count) -> Size {
 
 pub fn Table.form(self, count: Count) -> Form {
   claim never panics
+  claim every at, rule in @rules {
+    if rule.matches(count) and not @rules[..at].any(earlier => earlier.matches(count)) {
+      result == rule.form
+    }
+  }
 
   @rules[@select(count)].form
 }
