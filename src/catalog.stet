@@ -105,36 +105,14 @@ spec fn has_translations_of(translations: Map<Text, Translation>, found: [Sectio
   }
 }
 
-fn Catalog.of(found: [Section]) -> Catalog {
-  proved require sections.are_distinct(found)
-  claim if succeeds { has_translations_of(result.translations, found) }
-  claim if succeeds {
-    every name: Text {
-      result.names.has(name) == any section in found { mentions(section.lines, name) }
-    }
-  }
-
-  var names = Set<Text>(), translations = Map<Text, Translation>()
-  for at, section in found {
-    invariant has_translations_of(translations, found[..at])
-    invariant every name: Text {
-      names.has(name) == any done in found[..at] { mentions(done.lines, name) }
-    }
-
-    translation = Translation.of(section.lines)
-    names.extend(translation.texts.keys())
-    translations[section.language] = translation
-  }
-
-  Catalog { names: names.keys(), translations }
-}
-
 spec fn file_gives(found: [Section], language: Str, name: Str, form: Form, text: Str) -> Bool {
   any section in found {
     section.language == language and gives(section.lines, name, form, text)
   }
 }
 
+// The languages and names are those in the sections. A text is found if, and only if, it's visible
+// and its own language's section gives it for that message and form.
 spec fn Catalog.is_read_from(self, found: [Section]) -> Bool {
   @languages() == found.map(section => section.language)
     and (every name: Text {
@@ -152,12 +130,36 @@ spec fn Catalog.is_read_from(self, found: [Section]) -> Bool {
     }
 }
 
+fn Catalog.of(found: [Section]) -> Catalog {
+  proved require sections.are_distinct(found)
+  claim if succeeds { result.is_read_from(found) }
+
+  var names = Set<Text>(), translations = Map<Text, Translation>()
+  for at, section in found {
+    invariant has_translations_of(translations, found[..at])
+    invariant every name: Text {
+      names.has(name) == any done in found[..at] { mentions(done.lines, name) }
+    }
+
+    translation = Translation.of(section.lines)
+    names.extend(translation.texts.keys())
+    translations[section.language] = translation
+  }
+
+  Catalog { names: names.keys(), translations }
+}
+
 pub fn parse(file: Str) -> Catalog {
   claim if succeeds {
     result.is_read_from(sections.split(file)) and not result.names.is_empty()
   }
 
-  catalog = Catalog.of(sections.split(file))
+  found = sections.split(file) catch mistake {
+    _ = Catalog.of(sections.split_above(file, mistake))
+    fail mistake
+  }
+
+  catalog = Catalog.of(found)
 
   // With nothing to translate, every language would be called ready.
   if catalog.names.is_empty() {

@@ -25,6 +25,16 @@ test "a form can't be given twice" {
   expect parse("[en]\ncoins.one = a\ncoins.one = b") fails Mistake { line_number: 3, .. }
 }
 
+test "the first mistake is the one that's reported" {
+  later = each("[en]", "[fr", "lives.one = \x1b")
+  expect parse("[en]\ncoins.one = a\n{each("coins", "coins.one = b")}\n{later}") fails Mistake {
+    line_number: 3,
+    ..,
+  }
+
+  expect parse("[en]\n{later}") fails Mistake { line_number: 2, .. }
+}
+
 test "a file with no messages is refused" { expect parse(each("", "[en]")) fails Mistake { .. } }
 
 // Few of each, so that lines often name the same thing. Some differ only by case or by a suffix.

@@ -92,6 +92,10 @@ fn parse_rule(line: Line) -> Rule {
   Rule { form, alternatives, line_number: line.number }
 }
 
+fn parse_rules(lines: [Line]) -> List<Rule> {
+  lines.map(line => parse_rule(line) catch e { fail line.mistake(e.message) })
+}
+
 // The table has a rule for each line, in order.
 spec fn is_read_from(made: Table, lines: [Line]) -> Bool {
   made.rules.size == lines.size
@@ -101,10 +105,16 @@ spec fn is_read_from(made: Table, lines: [Line]) -> Bool {
 fn parse_table(section: Section) -> Table {
   claim if succeeds { is_read_from(result, section.lines) }
 
-  rules = section.lines.map(line => parse_rule(line) catch e { fail line.mistake(e.message) })
-  Table.of(rules) else fail Mistake {
+  Table.of(parse_rules(section.lines)) else fail Mistake {
     line_number: section.line_number,
     message: "{section.language} needs a rule for all other counts, such as \"other: otherwise\"",
+  }
+}
+
+// The last section may have been cut short, so it needn't have its `otherwise` yet.
+fn refuse_earlier_mistake(above: [Section]) {
+  for at, section in above {
+    if at < above.size - 1 { _ = parse_table(section) } else { _ = parse_rules(section.lines) }
   }
 }
 
@@ -120,7 +130,12 @@ pub fn parse(file: Str) -> Map<Text, Table> {
     }
   }
 
+  found = sections.split(file) catch mistake {
+    refuse_earlier_mistake(sections.split_above(file, mistake))
+    fail mistake
+  }
+
   var tables = Map<Text, Table>()
-  for section in sections.split(file) { tables[section.language] = parse_table(section) }
+  for section in found { tables[section.language] = parse_table(section) }
   tables
 }

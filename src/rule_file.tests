@@ -61,6 +61,13 @@ test "a table without `otherwise` is refused" {
   expect parse(each("[en]", "[en]\none: n = 1")) fails Mistake { line_number: 1, .. }
 }
 
+test "the first mistake is the one that's reported" {
+  later = each("[en]", "[fr", "one: n = \x1b")
+  expect parse("[en]\none n = 1\nother: otherwise\n{later}") fails Mistake { line_number: 2, .. }
+  expect parse("[en]\none: n = 1\n[ja]\n{later}") fails Mistake { line_number: 1, .. }
+  expect parse("[en]\none: n = 1\n{later}\nother: otherwise") fails Mistake { line_number: 3, .. }
+}
+
 test "a damaged file is read or refused, without a panic" (position: u8, char: Char) {
   file = "[pl]\nfew: n % 10 = 2..4, 7 and n != 12 or n >= 100\nmany: otherwise"
   at = Int(position) % file.size

@@ -90,3 +90,11 @@ pub fn split(file: Str) -> List<Section> {
 
   sections
 }
+
+// `split` reads the whole layout before any line is parsed, so the lines above its mistake may have
+// an earlier one. This returns their sections, the last of which may be cut short.
+pub fn split_above(file: Str, mistake: Mistake) -> List<Section> {
+  claim if succeeds { are_distinct(result) }
+
+  split(file.lines()[..mistake.line_number - 1].join("\n"))
+}
