@@ -40,6 +40,9 @@ pub fn period_of(divisors: [Divisor]) -> Divisor {
   var period: Divisor = 1
   for at, divisor in divisors {
     invariant is_common_multiple(period, divisors[..at])
+
+    // The period so far divides every common multiple, so none is smaller, and none fits in a count
+    // if the period overflows.
     invariant every number: Divisor {
       if is_common_multiple(number, divisors) { number % period == 0 }
     }

@@ -31,11 +31,7 @@ fn gap_line(gap: Gap) -> Text {
 fn add_each<T>(edit text: Text, items: [T], word: fn(T) -> Text) {
   claim text.bytes == (old text).bytes + items.flat_map(item => word(item).bytes)
 
-  for at, item in items {
-    invariant text.bytes == (old text).bytes + items[..at].flat_map(done => word(done).bytes)
-
-    text += word(item)
-  }
+  for item in items { text += word(item) }
 }
 
 fn details_of(language: Str, survey: Survey, findings: Review) -> Text {

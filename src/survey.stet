@@ -98,7 +98,6 @@ pub fn Survey.of(take versions: Versions) -> Survey {
   cover = pattern.cover()
   var firsts = Map<Outcome, Count>()
   for at, range in cover.ranges {
-    invariant every _, first in firsts { first <= cover.highest() }
     invariant every done in cover.ranges[..at] {
       every count: Count {
         if done.has(count) { versions.is_seen_by(count, firsts) }
