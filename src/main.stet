@@ -114,6 +114,7 @@ fn check(all_tables: Map<Text, Table>, texts: Catalog) -> u8 {
 
   claim never fails Failure { problem: :untranslated, .. }
 
+  // It prints the report on those tables and texts, and nothing else.
   claim if succeeds {
     any survey_all(asked) returned surveys {
       identical(asked, all_tables) and io.printed() == Report.of(surveys, texts).text().bytes
@@ -218,6 +219,9 @@ fn main() -> u8 {
   // The exit code is the one that `check` chose, and is 2 or 3 if it came to no verdict.
   claim every check(_, _) returned code { result == code }
   claim not (cli.read<Command> returned :check(_, _)) or check returned _ or result is 2 | 3
+
+  // `say` exits with 0 just when it has printed every message.
+  claim not (cli.read<Command> returned :say(_, _, _, _, _)) or (result == 0) == (say returned _)
 
   claim never uses Stdout except [check, say, cli.read, cli.report]
 
