@@ -200,6 +200,8 @@ spec fn were_loaded(
 }
 
 fn main() -> u8 {
+  claim cli.read<Command> called
+
   claim before check(all_tables, texts) {
     any cli.read<Command>(_, _, _, _, _) returned command {
       command is :check(rules, messages) and were_loaded(rules, all_tables, messages, texts)

@@ -41,6 +41,12 @@ fn OldChoice.audit(self, language: Str) {
   }
 }
 
+spec fn was_asked_from(first: Int, size: Int) -> Bool {
+  any Legacy.choose(_, counts) returned _ {
+    counts.size == size and every at, count in counts { count == first + at }
+  }
+}
+
 // Returns none if the old module doesn't know the language.
 pub fn load(language: Str) -> OldChoice? {
   claim if succeeds {
@@ -62,6 +68,12 @@ pub fn load(language: Str) -> OldChoice? {
       loaded.early.size == declared.threshold
         and patterns.is_least_common_multiple(loaded.repeating.size, declared.divisors)
     }
+  }
+
+  // The module was asked about all of those.
+  claim if succeeds and result is some(loaded) {
+    was_asked_from(0, loaded.early.size)
+      and was_asked_from(loaded.early.size.round_up(loaded.repeating.size), loaded.repeating.size)
   }
 
   Declaration { threshold, divisors } = try Legacy.declaration(language)
