@@ -62,18 +62,53 @@ and one from each threshold. A far threshold costs no more than a near one, but 
 the period: a million is instant, and a billion takes about ten seconds.
 
 ## What's proved
-These hold for every count and every rule table.
+These hold for every count and every pair of files that the command accepts, in runs that finish.
+
+**Choosing a form**
 - A count selects exactly one form, that of the first rule that matches.
 - A rule is listed as never selected if, and only if, no count selects it.
 - Every change of form is listed, each listed change is real, and no smaller count causes it. This
-  compares the rules with the old module's answers up to one period past its threshold, repeated.
-- A language that has rules is ready if, and only if, a visible text is found for every message at
-  every count. Each text that's listed as missing wasn't found, and comes with the smallest count
-  that needs it.
+  compares the rules with the C module's answers below its threshold, and for one period after it,
+  repeated.
+- In "counts 0 to N cover every case (period P)", every count has the same rule and the same old
+  form as some count up to N. N is the highest count that's compared. It ends the first period from
+  the last threshold, or is the largest count. P is the divisors' least common multiple, and the
+  search for it fails only if it's above the largest count.
 
-## What's only tested or checked
-- Nothing is proved about the C code. That it really repeats as it declares is checked on 17,000
-  counts for each language at each `check`, and tested on 200,000. Its filling is tested.
-- Reading the files, what each comparison means, looking up a text, telling whether it's visible,
-  and turning the findings into the report and the exit code are only tested. One test compares the
-  report on generated rules with a model that tries each count in turn.
+**Finding a text**
+- No line of a file, other than a blank or a comment, is lost or put under another heading. A
+  language's table has a rule for each of its lines, in order.
+- A text is found if, and only if, it's visible and its own language's section gives it for that
+  message and form. The messages to translate are just those that some line mentions.
+- Each text that's listed as missing isn't found, and comes with the smallest count that needs it.
+  None that a count needs is left out.
+
+**What `check` prints and returns**
+- It prints a verdict for each language of either file, a line for each finding, the summary, and
+  nothing else. The summary is made from the number of ready verdicts, and the number of all.
+- A language is printed as ready if, and only if, it has rules and a text is found for every message
+  at every count.
+- It exits with 0 if all are ready and 1 if one isn't. If it refuses its input or loses its output,
+  it exits with 2 or 3.
+
+**What `say` prints and returns**
+- It exits with 0 just when it has printed a line for each count, in order. Each line is the C
+  module's filling of the text for the form that the count selects. If it lacks a text, it prints none.
+- It never lacks a text for any message of a language that `check` calls ready.
+
+## Where the proofs stop
+All of this is only tested, unless it says that it's checked.
+- **The C code.** That it repeats as it declares is checked on 17,000 counts for each language at
+  each `check`, and tested on 200,000 and on generated ones. An exception at some other count would
+  go unnoticed. Its filling is compared with a plain version on generated texts.
+- **One line of a file.** The proofs take as given how a line is read into a rule or a text, what a
+  comparison, `and` and `or` mean, and which characters are visible. Generated rules with numbers of
+  any size, and generated message files, are compared with models.
+- **Refusals.** That good files are accepted and bad ones refused, at their first mistake.
+- **The report's words.** What the summary and each finding's line say, the order of the findings,
+  that each is listed once, and that N and P come from no more thresholds and divisors than the two
+  versions declare.
+
+Generated games, with up to four languages and three messages, are run through the whole command.
+All that `check` and `say` print, and their exit codes, are compared with a model that tries each
+count in turn (src/model.tests). The scripts in test/ run the built program, on large input too.
