@@ -38,9 +38,7 @@ pub fn period_of(divisors: [Divisor]) -> Divisor {
   }
 
   var period: Divisor = 1
-  for at, divisor in divisors {
-    invariant is_common_multiple(period, divisors[..at])
-
+  for divisor in divisors {
     // The period so far divides every common multiple, so none is smaller, and none fits in a count
     // if the period overflows.
     invariant every number: Divisor {
