@@ -15,9 +15,14 @@ pub type Catalog {
 
 pub fn Catalog.languages(self) -> List<Text> { @translations.keys() }
 
+// This draws nothing, though Unicode counts it as neither a space nor an invisible character.
+const braille_blank = '\u{2800}'
+
 // Editors leave direction marks and other invisible characters in lines that look empty.
 pub fn is_visible(text: Str) -> Bool {
-  text.chars.any(char => not char.is_space() and not unicode.is_default_ignorable(char))
+  text.chars.any(
+    char => not char.is_space() and not unicode.is_default_ignorable(char) and char != braille_blank
+  )
 }
 
 // What the file gives for the form, which may be blank.

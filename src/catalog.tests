@@ -10,7 +10,8 @@ test "a text is found by language, message and form" {
 }
 
 test "a text that shows nothing is missing, but its message still counts" {
-  blank = each("", " \t", "\u{a0}", "\u{3000}", "\u{200b}", "\u{200f} \u{ad}", "\u{feff}")
+  blank =
+    each("", " \t", "\u{a0}", "\u{3000}", "\u{200b}", "\u{200f} \u{ad}", "\u{feff}", "\u{2800}")
   catalog = parse("[ar]\ncoins.one ={blank}")
   expect catalog.text("ar", "coins", :one) is none
   expect catalog.names == ["coins"]
