@@ -88,12 +88,13 @@ These hold for every count and every pair of files that the command accepts, in 
   nothing else. The summary is made from the number of ready verdicts, and the number of all.
 - A language is printed as ready if, and only if, it has rules and a text is found for every message
   at every count.
-- It exits with 0 if all are ready and 1 if one isn't. If it refuses its input or loses its output,
-  it exits with 2 or 3.
+- It exits with 0 if all are ready and 1 if one isn't. If it can't read a file, make the report or
+  print it, it exits with 2 or 3.
 
 **What `say` prints and returns**
 - It exits with 0 just when it has printed a line for each count, in order. Each line is the C
-  module's filling of the text for the form that the count selects. If it lacks a text, it prints none.
+  module's filling of the text for the form that the count selects. If it lacks a text, it prints
+  none.
 - It never lacks a text for any message of a language that `check` calls ready.
 
 ## Where the proofs stop

@@ -92,6 +92,8 @@ pub fn Report.of(surveys: Map<Text, Survey>, texts: Catalog) -> Report {
   claim every verdict in result.verdicts {
     if surveys.get(verdict.language) is some(survey) {
       verdict == Verdict.of(verdict.language, survey, texts)
+    } else {
+      verdict.details == "  no rules\n"
     }
   }
 
