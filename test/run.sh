@@ -44,10 +44,19 @@ expect_text out 'missing text: coins.many, first needed at 0'
 echo 'coins.many = %d monet' >> messages
 expect_exit 0 "$PROGRAM" check rules messages
 expect_text out 'pl: ready'
-expect_exit 3 sh -c '"$PROGRAM" check rules messages > /dev/full'
 
 expect_exit 2 "$PROGRAM" say missing messages pl coins 1
 expect_text err 'no such file or folder'
 
 expect_exit 0 "$PROGRAM" --help
 expect_text out usage
+
+# Lost output gives 3, whichever command printed it. Descriptor 4 is a pipe whose reader has gone.
+mkfifo pipe
+exec 3<> pipe 4> pipe 3<&-
+for command in 'check rules messages' 'say rules messages pl coins 1' --help 'say --help'; do
+  for destination in '>&4' '> /dev/full' '>&-'; do
+    expect_exit 3 sh -c "\"\$PROGRAM\" $command $destination"
+    expect_text err 'the output is incomplete'
+  done
+done
