@@ -41,12 +41,20 @@ fn load<T: Owned>(file: cli.File, parse: fn(Str) -> T fails Mistake) -> T {
   }
 }
 
+// Other ways of printing choose the exit code themselves when output is lost.
 fn print(output: Str) {
-  claim if succeeds { io.printed() == output.bytes and io.with_stdout never failed }
+  claim if succeeds {
+    io.printed() == output.bytes and io.write_stdout never failed
+  }
 
-  io.with_stdout(add => add(output)) catch e {
+  io.write_stdout(output) catch e {
     fail Failure { problem: :lost_output, message: "the output is incomplete: {e}" }
   }
+}
+
+fn print_help(lines: [LogLine]) -> u8 {
+  print(lines.map(line => "{line.unquoted()}\n").join(""))
+  0
 }
 
 // Trying this many counts takes about a second.
@@ -225,13 +233,19 @@ fn main() -> u8 {
   // `say` exits with 0 just when it has printed every message.
   claim not (cli.read<Command> returned :say(_, _, _, _, _)) or (result == 0) == (say returned _)
 
-  claim never uses Stdout except [check, say, cli.read, cli.report]
+  claim never uses Stdout except [check, say, print_help, cli.read, cli.report]
+  claim before print_help(_) { cli.read<Command> failed }
 
-  command = cli.read<Command>("plurals") catch e { return cli.report(e) }
-  match command {
-    :check(rules, messages) => check(load(rules, rule_file.parse), load(messages, catalog.parse))
-    :say(rules, messages, language, name, counts) =>
-      say(load(rules, rule_file.parse), load(messages, catalog.parse), language, name, counts)
+  {
+    command = cli.read<Command>("plurals", prints_help: false) catch e {
+      return if e.reason is :help { print_help(e.help) } else { cli.report(e) }
+    }
+
+    match command {
+      :check(rules, messages) => check(load(rules, rule_file.parse), load(messages, catalog.parse))
+      :say(rules, messages, language, name, counts) =>
+        say(load(rules, rule_file.parse), load(messages, catalog.parse), language, name, counts)
+    }
   } catch failure {
     io.report(failure.problem.exit_code, "plurals: {system.unquoted_line(failure.message)}")
   }
