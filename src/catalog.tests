@@ -17,6 +17,11 @@ test "a text that shows nothing is missing, but its message still counts" {
   expect catalog.names == ["coins"]
 }
 
+test "a text of only placeholders or layout controls is missing" {
+  blank = each("\u{fffc}", "\u{fff9}\u{fffa}\u{fffb}", "\u{1d159}", "\u{13441}", "\u{16fe4}")
+  expect parse("[en]\ncoins.one = {blank}").text("en", "coins", :one) is none
+}
+
 test "a line that can't be read is refused" {
   line = each("coins.one", "coins = a", ".one = a", "my coins.one = a", "coins.several = a")
   expect parse("[en]\n{line}") fails Mistake { line_number: 2, .. }
