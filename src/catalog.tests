@@ -22,6 +22,22 @@ test "a text of only placeholders or layout controls is missing" {
   expect parse("[en]\ncoins.one = {blank}").text("en", "coins", :one) is none
 }
 
+// Unicode files these under letters, marks or symbols, and doesn't call them ignorable. They're the
+// blank Braille pattern, the object replacement character, two Egyptian blanks, the Khitan filler
+// and the null notehead.
+const printable_blanks: List<Int> = [0x2800, 0xfffc, 0x13441, 0x13442, 0x16fe4, 0x1d159]
+
+test "every character of Unicode is judged by its category, apart from the known blanks" {
+  for code in 0..=0x10ffff {
+    char = Char.of(u32(code)) else continue
+
+    // A game's font may have its own pictures, or be newer than our tables.
+    may_draw = unicode.is_printable(char) or unicode.category(char) is :private_use | :unassigned
+    is_blank = char == ' ' or unicode.is_default_ignorable(char) or printable_blanks.has(code)
+    expect (code, is_visible("{char}")) == (code, may_draw and not is_blank)
+  }
+}
+
 test "a line that can't be read is refused" {
   line = each("coins.one", "coins = a", ".one = a", "my coins.one = a", "coins.several = a")
   expect parse("[en]\n{line}") fails Mistake { line_number: 2, .. }
