@@ -20,8 +20,8 @@
 - A change is a pair of an old form and a new one, and is listed once however many counts cause it.
 - Every language has to translate every message that any language mentions, even with a blank text.
 - No form or language stands in for a missing one. If one of its counts lacks text, `say` prints none.
-- A text is missing if it has only spaces and invisible characters, such as the blank Braille
-  pattern. ASCII spaces around it are dropped.
+- A text is missing if it has only spaces, format characters and other invisible ones, such as the
+  blank Braille pattern or the placeholder for a pasted picture. ASCII spaces around it are dropped.
 - Text for a form that no count selects is ignored.
 - A language with messages but no rules isn't ready. One that's in neither file isn't reported, even
   if the old module knows it.

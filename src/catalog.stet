@@ -15,15 +15,20 @@ pub type Catalog {
 
 pub fn Catalog.languages(self) -> List<Text> { @translations.keys() }
 
-// This draws nothing, though Unicode counts it as neither a space nor an invisible character.
-const braille_blank = '\u{2800}'
+// These stand in for something absent, though Unicode calls them neither spaces nor ignorable.
+fn is_placeholder(char: Char) -> Bool {
+  char is '\u{2800}' | '\u{fffc}' | '\u{13441}' | '\u{13442}' | '\u{16fe4}' | '\u{1d159}'
+}
+
+fn draws(char: Char) -> Bool {
+  not char.is_space()
+    and not unicode.is_default_ignorable(char)
+    and unicode.category(char) is not :control | :format
+    and not is_placeholder(char)
+}
 
 // Editors leave direction marks and other invisible characters in lines that look empty.
-pub fn is_visible(text: Str) -> Bool {
-  text.chars.any(
-    char => not char.is_space() and not unicode.is_default_ignorable(char) and char != braille_blank
-  )
-}
+pub fn is_visible(text: Str) -> Bool { text.chars.any(draws) }
 
 // What the file gives for the form, which may be blank.
 spec fn Translation.given(self, name: Str, form: Form) -> Text? {
