@@ -35,3 +35,16 @@ expect_line out '  missing text: message50000.other, first needed at 90000000000
 test "$(grep -c 'missing text' out)" = 1
 
 test "$("$PROGRAM" say rules messages en message50000 $(seq 20000) | tail -n 1)" = '20000 things'
+
+# The period is short enough by itself, but it's tried again after each far threshold.
+cat > rules <<END
+[ja]
+few: n = $(seq -s , 1000000000 1000000000 10000000000)
+many: n % 10000000 = 0
+other: otherwise
+END
+
+printf '[ja]\nscore.few = a\nscore.many = b\nscore.other = c\n' > messages
+"$PROGRAM" check rules messages > out 2> err
+expect_line err 'plurals: ja: this may be slow: 110000010 counts to try (period 10000000), with up to 11 comparisons each'
+expect_line out '  changed: other becomes few, first at 1000000000'
