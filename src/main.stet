@@ -57,12 +57,12 @@ fn print_help(lines: [LogLine]) -> u8 {
   0
 }
 
-// Trying this many counts takes about a second.
-const slow_period = 100_000_000
+// This many take up to about a second.
+const slow_comparisons = 100_000_000
 
 fn warn_if_slow(language: Str, versions: Versions) {
   period = patterns.period_of(versions.pattern().divisors)
-  if period > slow_period {
+  if period > slow_comparisons {
     Log.line("plurals: {language}: the remainders repeat every {period} counts, so this is slow")
   }
 }
@@ -72,6 +72,13 @@ fn survey_language(language: Str, rules: Table) -> Survey {
   claim if succeeds {
     any old_choice.load(asked) returned choice {
       asked == language and result.versions.before == choice
+    }
+  }
+
+  // The user is warned before a long survey begins, and isn't troubled about a short one.
+  claim before Survey.of(versions) {
+    if versions.pattern().cover() returns cover {
+      (Log.line called) == (cover.size() * rules.comparisons() > slow_comparisons)
     }
   }
 

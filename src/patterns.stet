@@ -79,6 +79,9 @@ pub data Cover { period: Divisor, ranges: List<Range> } where ranges.size > 0
 
 pub fn Cover.highest(self) -> Count { @ranges[@ranges.size - 1].high }
 
+// The number of counts to try. If that's all of them, it doesn't fit in an Int.
+pub fn Cover.size(self) -> i128 { @ranges.sum(range => i128(range.high) - range.low + 1) }
+
 // No range goes above `highest`, which ends the first period from the last threshold.
 pub spec fn Cover.is_tight_for(self, pattern: Pattern) -> Bool {
   is_least_common_multiple(@period, pattern.divisors)

@@ -90,6 +90,7 @@ fn Versions.try_range(self, range: Range, edit firsts: Map<Outcome, Count>) {
 
 pub fn Survey.of(take versions: Versions) -> Survey {
   claim if succeeds { result.versions == old versions }
+  claim if succeeds { result.cover == (old versions).pattern().cover() }
   claim if fails {
     patterns.period_of((old versions).pattern().divisors) fails _
   }

@@ -99,6 +99,11 @@ proof fn table_selects_alike(rule_table: Table, pattern: Pattern, a: Count, b: C
   }
 }
 
+// The most comparisons that it takes to select a form: one for each number or range in the rules.
+pub fn Table.comparisons(self) -> Int {
+  @rules.sum(rule => rule.alternatives.sum(relations => relations.sum(used => used.ranges.size)))
+}
+
 // Returns the thresholds and divisors that the rules declare.
 pub fn Table.pattern(self) -> Pattern {
   claim every a: Count {
