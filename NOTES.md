@@ -28,6 +28,7 @@
 - Language codes are compared exactly, so `pt-BR` isn't `pt`, and `PL` is new to the old module.
 - A file is refused at its first mistake. That includes a second section for a language, a second
   text for a form, a control character other than a tab, and a message file with no messages.
-- `check` warns on standard error if a period is above 100,000,000, and carries on. It stops with no
-  report if a period is above the largest count, or the old module contradicts its own declaration.
+- `check` warns on standard error, and carries on, if a language's counts to try times the numbers
+  and ranges that its rules compare with is above 100,000,000. It stops with no report if a period
+  is above the largest count, or the old module contradicts its own declaration.
 - The old module's mistakes, such as using the Russian choice for Polish, are kept on purpose.

@@ -58,8 +58,10 @@ In a message, `%d` is the count and `%%` is a percent sign. Anything else is cop
 ## How a few counts cover them all
 Both versions only compare the count with thresholds and take its remainders. The remainders repeat
 with a period, the least common multiple of all the divisors. So `check` tries one period from 0,
-and one from each threshold. A far threshold costs no more than a near one, but the time grows with
-the period: a million is instant, and a billion takes about ten seconds.
+and one from each threshold, as far as the next. So the time grows with the period, with the number
+of far thresholds, and with the length of the rules. With a few short rules, a period of a million
+is instant, a billion takes about 15 seconds, and a trillion takes hours. `check` warns before it
+starts on a slow language.
 
 ## What's proved
 These hold for every count and every pair of files that the command accepts, in runs that finish.

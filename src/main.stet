@@ -61,9 +61,12 @@ fn print_help(lines: [LogLine]) -> u8 {
 const slow_comparisons = 100_000_000
 
 fn warn_if_slow(language: Str, versions: Versions) {
-  period = patterns.period_of(versions.pattern().divisors)
-  if period > slow_comparisons {
-    Log.line("plurals: {language}: the remainders repeat every {period} counts, so this is slow")
+  cover = versions.pattern().cover()
+  comparisons = versions.after.comparisons()
+  if cover.size() * comparisons > slow_comparisons {
+    counts = "{cover.size()} counts to try (period {cover.period})"
+    work = "{counts}, with up to {comparisons.with_noun("comparison", "comparisons")} each"
+    Log.line("plurals: {language}: this may be slow: {system.unquoted_line(work)}")
   }
 }
 

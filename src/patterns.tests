@@ -23,6 +23,11 @@ test "the counts on the way to a far threshold are skipped" {
     == [(0, 9), (1_000_000_000_000, 1_000_000_000_009)]
 }
 
+test "a cover's size is the number of counts in its ranges, even if that's all of them" {
+  expect Pattern { thresholds: [2, 1000], divisors: [10] }.cover().size() == 2 + 10 + 10
+  expect Pattern { divisors: [max_count], thresholds: [1] }.cover().size() == i128(max_count) + 1
+}
+
 test "the last range stops at the largest count" {
   expect ranges_of(Pattern { thresholds: [max_count - 1], divisors: [10] })
     == [(0, 9), (max_count - 1, max_count)]

@@ -27,7 +27,7 @@ done | sed '$d' > messages
 code=0
 "$PROGRAM" check rules messages > out 2> err || code=$?
 test "$code" = 1
-expect_line err 'plurals: en: the remainders repeat every 200000000 counts, so this is slow'
+expect_line err 'plurals: en: this may be slow: 200000002 counts to try (period 200000000), with up to 2 comparisons each'
 expect_line out 'en: ready'
 expect_line out '  changed: other becomes many, first at 199999999'
 expect_line out 'ru: not ready'
