@@ -23,6 +23,12 @@ test "the counts on the way to a far threshold are skipped" {
     == [(0, 9), (1_000_000_000_000, 1_000_000_000_009)]
 }
 
+// The warning about a slow survey waits for the cover, so that has to be quick.
+test "the cover of half a million thresholds is found in time" {
+  thresholds = List.filled_by(500_000, at => Count(at * 3 + 3)).reversed()
+  expect Pattern { thresholds, divisors: [2] }.cover().size() == 500_001 * 2
+}
+
 test "a cover's size is the number of counts in its ranges, even if that's all of them" {
   expect Pattern { thresholds: [2, 1000], divisors: [10] }.cover().size() == 2 + 10 + 10
   expect Pattern { divisors: [max_count], thresholds: [1] }.cover().size() == i128(max_count) + 1
