@@ -62,17 +62,15 @@ pub fn period_of(divisors: [Divisor]) -> Divisor {
 }
 
 // Returns the last count before the next threshold.
-fn Pattern.stretch_end(self, start: Count) -> Count {
+fn stretch_end(thresholds: [Count], start: Count) -> Count {
+  proved require thresholds.is_sorted()
   claim result >= start
-  claim every threshold in @thresholds { threshold <= start or threshold > result }
-  claim result == max_count or @thresholds.has(result + 1)
+  claim every threshold in thresholds { threshold <= start or threshold > result }
+  claim result == max_count or thresholds.has(result + 1)
 
-  var last: Count = max_count
-  for threshold in @thresholds {
-    if start < threshold <= last { last = threshold - 1 }
-  }
-
-  last
+  next = thresholds.get(thresholds.partition_point(threshold => threshold <= start))
+    else return max_count
+  next - 1
 }
 
 pub data Cover { period: Divisor, ranges: List<Range> } where ranges.size > 0
@@ -120,6 +118,7 @@ pub fn Pattern.cover(self) -> Cover {
   claim fails == (period_of(@divisors) fails _)
 
   period = period_of(@divisors)
+  rising = @thresholds.sorted()
   var ranges = List<Range>(), low: Count = 0
   loop {
     invariant low == 0 or @thresholds.has(low)
@@ -130,7 +129,7 @@ pub fn Pattern.cover(self) -> Cover {
       }
     }
 
-    last = @stretch_end(low)
+    last = stretch_end(rising, low)
     first_period = Range { low, high: low + min(last - low, period - 1) }
     prove every count: Count {
       if low <= count <= last { @stands_for(first_period, count) }
