@@ -43,9 +43,8 @@ fn load<T: Owned>(file: cli.File, parse: fn(Str) -> T fails Mistake) -> T {
 
 // Other ways of printing choose the exit code themselves when output is lost.
 fn print(output: Str) {
-  claim if succeeds {
-    io.printed() == output.bytes and io.write_stdout never failed
-  }
+  claim if succeeds { io.printed() == output.bytes }
+  claim fails == (io.write_stdout failed)
 
   io.write_stdout(output) catch e {
     fail Failure { problem: :lost_output, message: "the output is incomplete: {e}" }
@@ -75,6 +74,13 @@ fn survey_language(language: Str, rules: Table) -> Survey {
   claim if succeeds {
     any old_choice.load(asked) returned choice {
       asked == language and result.versions.before == choice
+    }
+  }
+
+  // A language is only refused for a period that's too long, or for the old module's sake.
+  claim if fails {
+    old_choice.load failed or any old_choice.load(_) returned before {
+      patterns.period_of(Versions { before, after: rules }.pattern().divisors) fails _
     }
   }
 
@@ -113,6 +119,7 @@ spec fn are_surveys_of(surveys: Map<Text, Survey>, all_tables: Map<Text, Table>)
 fn survey_all(all_tables: Map<Text, Table>) -> Map<Text, Survey> {
   claim if succeeds { result.keys() == all_tables.keys() }
   claim if succeeds { are_surveys_of(result, all_tables) }
+  claim fails == (survey_language failed)
 
   var surveys = Map<Text, Survey>()
   for language, rules in all_tables { surveys[language] = survey_language(language, rules) }
@@ -131,6 +138,7 @@ fn check(all_tables: Map<Text, Table>, texts: Catalog) -> u8 {
   }
 
   claim never fails Failure { problem: :untranslated, .. }
+  claim if fails { survey_all failed or io.write_stdout failed }
 
   // It prints the report on those tables and texts, and nothing else.
   claim if succeeds {
@@ -235,6 +243,9 @@ fn main() -> u8 {
         and counts == given_counts
     }
   }
+
+  // A command whose files were read is carried out, and only once.
+  claim cli.read<Command> failed or load failed or check.calls.size + say.calls.size == 1
 
   // The exit code is the one that `check` chose, and is 2 or 3 if it came to no verdict.
   claim every check(_, _) returned code { result == code }

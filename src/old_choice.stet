@@ -33,6 +33,12 @@ pub data WrongDeclaration { count: Count }
 // Nothing is proved about the C code, so its declaration is put to the test on a thousand counts
 // from 0, and a thousand from each larger power of ten.
 fn OldChoice.audit(self, language: Str) {
+  claim if fails {
+    any Legacy.choose(_, counts) returned forms {
+      any at, count in counts { @form(count) != forms[at] }
+    }
+  }
+
   var counts = counts_from(0, 1000)
   for exponent in 3..=18 { counts.append(counts_from(Int(10).pow(exponent), 1000)) }
 
@@ -69,6 +75,9 @@ pub fn load(language: Str) -> OldChoice? {
         and patterns.is_least_common_multiple(loaded.repeating.size, declared.divisors)
     }
   }
+
+  // It's only refused for a period that's too long, or an answer that contradicts the declaration.
+  claim if fails { patterns.period_of failed or OldChoice.audit failed }
 
   // The module was asked about all of those.
   claim if succeeds and result is some(loaded) {
