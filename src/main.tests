@@ -103,6 +103,27 @@ test "divisors that never line up are refused, and nothing is called ready" with
   })
 }
 
+type Repeats = Int where 0 <= it <= 40
+
+// The model's games only have small counts and a few rules.
+test "findings are shown in full, however far or many" (count: Count, repeats: Repeats)
+    with scenarios {
+  highest = count.checked_add(1) else max_count
+  var expected = "ja: not ready\n  counts 0 to {highest} cover every case (period 1)\n"
+  expected += "  changed: other becomes few, first at {count}\n"
+  for line in 3..3 + repeats {
+    expected += "  never selected: the rule for few on line {line}\n"
+  }
+
+  expected += "  missing text: coins.few, first needed at {count}\n0 of 1 language ready\n"
+
+  with_example(() => {
+    write_file("rules", "[ja]\n" + "few: n = {count}\n".repeat(1 + repeats) + "other: otherwise")
+    write_file("messages", "[ja]\ncoins.other = %d枚")
+    expect run_command("check rules messages") == CommandResult { exit_code: 1, stdout: expected }
+  })
+}
+
 fn with_game(game: ModelGame, scene: fn()) {
   with_example(() => {
     write_file("rules", game.rule_file())

@@ -16,15 +16,21 @@ fn range_line(survey: Survey) -> Text {
 fn new_line(language: Str) -> Text { "  new: the old module doesn't know {language}\n" }
 
 fn change_line(change: Change) -> Text {
+  claim result.ends_with(" {change.count}\n")
+
   "  changed: {change.was.name} becomes {change.now.name}, first at {change.count}\n"
 }
 
 fn unselected_line(rules: [Rule], position: Size) -> Text {
+  claim result.ends_with(" {rules[position].line_number}\n")
+
   rule = rules[position]
   "  never selected: the rule for {rule.form.name} on line {rule.line_number}\n"
 }
 
 fn gap_line(gap: Gap) -> Text {
+  claim result.ends_with(" {gap.count}\n")
+
   "  missing text: {gap.name}.{gap.form.name}, first needed at {gap.count}\n"
 }
 
