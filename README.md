@@ -102,8 +102,9 @@ These hold for every count and every pair of files that the command accepts, in 
 ## Where the proofs stop
 All of this is only tested, unless it says that it's checked.
 - **The C code.** That it repeats as it declares is checked on 17,000 counts for each language at
-  each `check`, and tested on 200,000 and on generated ones. An exception at some other count would
-  go unnoticed. Its filling is compared with a plain version on generated texts.
+  each `check`, and tested on 200,000, on generated ones, and around each decimal number in its
+  source. An exception at some other count would go unnoticed. Its filling is compared with a plain
+  version on generated texts.
 - **One line of a file.** The proofs take as given how a line is read into a rule or a text, what a
   comparison, `and` and `or` mean, and which characters are visible. Generated rules with numbers of
   any size, and generated message files, are compared with models.

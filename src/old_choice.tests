@@ -16,6 +16,31 @@ test "each declaration holds at any count" (counts: List<Count>) {
   }
 }
 
+const old_source: [u8] = embed "../legacy/plural.c"
+const not_digits = ascii_set_where(byte => byte is not '0'..='9')
+
+// An exception at a far count is too rare to draw, but its number is likely to be in the source.
+test "each declaration holds around the numbers in the old module's source" {
+  source = old_source.utf8() else panic("the source is UTF-8")
+  numbers = Set.of(source.split_in(not_digits).filter_map(word => word.to_int())).keys()
+  expect numbers.has(14) and numbers.has(100)
+
+  var counts = List<Count>()
+  for number in numbers {
+    for times in 1..=3 {
+      for offset in numbers + [-1] {
+        nearby = number.checked_mul(times)?.checked_add(offset) else continue
+        if nearby >= 0 { counts.push(nearby) }
+      }
+    }
+  }
+
+  for language in known_languages {
+    choice = load(language) else panic("the old module knows {language}")
+    expect counts.map(count => choice.form(count)) == Legacy.choose(language, counts)
+  }
+}
+
 test "the tests above have every two-letter language that the old module knows" {
   letters = "abcdefghijklmnopqrstuvwxyz".char_list()
   codes = letters.flat_map(first => letters.map(second => "{first}{second}"))
