@@ -86,8 +86,11 @@ These hold for every count and every pair of files that the command accepts, in 
   None that a count needs is left out.
 
 **What `check` prints and returns**
+- Once both files are read, it makes a report, unless a period is above the largest count or the C
+  module contradicts its declaration.
 - It prints a verdict for each language of either file, a line for each finding, the summary, and
-  nothing else. The summary is made from the number of ready verdicts, and the number of all.
+  nothing else. A finding's line ends with its smallest count, or its rule's line number. The
+  summary is made from the number of ready verdicts, and the number of all.
 - A language is printed as ready if, and only if, it has rules and a text is found for every message
   at every count.
 - It exits with 0 if all are ready and 1 if one isn't. If it can't read a file, make the report or
@@ -109,9 +112,11 @@ All of this is only tested, unless it says that it's checked.
   comparison, `and` and `or` mean, and which characters are visible. Generated rules with numbers of
   any size, and generated message files, are compared with models.
 - **Refusals.** That good files are accepted and bad ones refused, at their first mistake.
-- **The report's words.** What the summary and each finding's line say, the order of the findings,
-  that each is listed once, and that N and P come from no more thresholds and divisors than the two
-  versions declare.
+- **The report's words.** What the summary and the range's line say, the rest of each finding's
+  line, the order of the findings, that each is listed once, and that N and P come from no more
+  thresholds and divisors than the two versions declare.
+- **The warning.** It's proved to come just when the work is above its limit, but counting that work
+  is only tested.
 
 Generated games, with up to four languages and three messages, are run through the whole command.
 All that `check` and `say` print, and their exit codes, are compared with a model that tries each
