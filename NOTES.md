@@ -1,18 +1,8 @@
 # Notes
 
 ## Open questions
-- Should a changed choice, or a rule that is never selected, hold back a launch? The spec only asks
-  for them to be reported, so a language that has all of its text is ready in spite of them.
-- May two rules match the same count? Here they may, and the first one wins. That is how "exactly
-  one form" is kept, and how a rule can be hidden by those above it.
-- Should `check` mention a language that the old module knows and neither file has? Here it doesn't,
-  so the example's report is silent about ar, cs, de and ja, and a forgotten language can't fail it.
-  The alternative is to list each as not ready, which would stop you checking one language alone.
-- Should a number with a leading zero be refused? Here `n = 1,000` is the list of 1 and 0, as in
-  CLDR, with no complaint. Refusing it would catch that slip, and would refuse `n % 100 = 01` too.
-- Do you need divisors above a billion? Here `check` warns and carries on, so `n % 1000000000000`
-  takes hours, and a longer period may never finish. It could refuse those instead, or skip the
-  counts between a large divisor's remainders, which would mean a new search and a new proof.
+- Is a line break at either end of a PO text a space to drop, or a line break to refuse? Here it's
+  refused, unless the whole text is blank. A carriage return or a form feed there is dropped.
 
 ## Rules that must always hold
 1. Every count selects exactly one form.
@@ -23,6 +13,10 @@
    language never meets a missing or blank message.
 5. A translator is only asked for text that some count needs and that isn't there yet.
 6. Messages are filled in just as the old module fills them.
+7. However large the count, an exported or accepted PO file and our rules agree on which text it
+   gets, so no translation lands on the wrong form.
+8. An import never loses a text that it doesn't replace, or touches another language.
+9. Importing an untouched export gives back the message file exactly.
 
 ## Other rules
 - A change is a pair of an old form and a new one, and is listed once however many counts cause it.
@@ -33,11 +27,25 @@
 - Text for a form that no count selects is ignored.
 - A language with messages but no rules isn't ready.
 - Language codes are compared exactly, so `pt-BR` isn't `pt`, and `PL` is new to the old module.
-- A file is refused at its first mistake. That includes a second section for a language, a second
-  text for a form, a control character other than a tab, and a message file with no messages. A
-  carriage return or form feed at either end of a line is dropped, like a space. A file that isn't
-  UTF-8 is refused as a whole, with no line number.
+- A rule or message file is refused at its first mistake. That includes a second section for a
+  language, a second text for a form, a control character other than a tab, and a message file with
+  no messages. A carriage return or form feed at either end of a line is dropped, like a space. Any
+  file that isn't UTF-8 is refused as a whole, with no line number.
 - `check` warns on standard error, and carries on, if a language's counts to try times the numbers
   and ranges that its rules compare with is above 100,000,000. It stops with no report if a period
   is above the largest count, or the old module contradicts its own declaration.
 - The old module's mistakes, such as using the Russian choice for Polish, are kept on purpose.
+- `export` and `import` warn of and refuse long periods as `check` does, but leave out the old
+  module's divisors and SOURCE's. `import` counts those of Plural-Forms, and its comparisons, too.
+- A PO file's syntax is checked first, then its header, then its entries in order. Plural-Forms is
+  refused at the smallest count that clashes or gets too high a slot.
+- A header is read even if it's fuzzy, and its charset is ignored. A second header, Language or
+  Plural-Forms is refused.
+- In Plural-Forms, the number may be on either side of a comparison. A bare `n`, remainder or number
+  isn't a condition. Numbers are decimal, and at most the largest count. Nesting of more than 1,000
+  levels is refused, but a chain of `&&`, `||` or `?:` may be of any length.
+- An entry with no msgctxt is skipped with a warning that gives its msgid. An entry for a message
+  that isn't ours is warned of even if it's fuzzy, and may be repeated. A msgid is never compared
+  with the source text. A plain `msgstr` counts as one text.
+- A replaced line keeps its line ending. New lines end as the file's first line does, and a last line
+  with no ending gets one if new lines follow it. A new section always gets its own blank line.

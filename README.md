@@ -55,6 +55,18 @@ as `0, 5..9` by `=` or `!=`, or with one number by `<`, `<=`, `>` or `>=`. Join 
 
 In a message, `%d` is the count and `%%` is a percent sign. Anything else is copied as it is.
 
+## Choices to know about
+These are settled, and are meant to stay as they are.
+- A changed choice, or a rule that's never selected, is reported but doesn't hold back a launch. A
+  language that has all of its text is ready.
+- Two rules may match the same count. The first one wins, so a rule can be hidden by those above it.
+- `check` says nothing about a language that the old module knows and neither file has. So you can
+  check one language alone, but a forgotten language can't fail the check.
+- A number may have leading zeros. So `n = 1,000` is the list of 1 and 0, as in CLDR, and not a
+  thousand.
+- A divisor above a billion is allowed. You get a warning, and the command carries on, though
+  `n % 1000000000000` takes hours and a longer period may never finish.
+
 ## How a few counts cover them all
 Both versions only compare the count with thresholds and take its remainders. The remainders repeat
 with a period, the least common multiple of all the divisors. So `check` tries one period from 0,
