@@ -3,6 +3,10 @@
 import server/scenarios { CommandResult }
 import ./forms { Count, Form }
 import ./legacy { Declaration, Legacy }
+import ./rule_file
+import ./tables { Table }
+
+pub fn table_of(rule_lines: Str) -> Table { rule_file.parse("[xx]\n{rule_lines}")["xx"] }
 
 pub fn refusal(exit_code: u8, message: Str) -> CommandResult {
   CommandResult { exit_code, stderr: "plurals: {message}\n" }
@@ -104,6 +108,18 @@ fn ModelLanguage.select(self, n: Int) -> Int {
   @rules.find_where(rule => rule.passes(n)) else @rules.size
 }
 
+pub fn ModelLanguage.form(self, n: Int) -> Form { @forms()[@select(n)] }
+
+pub fn ModelLanguage.rule_lines(self) -> Text {
+  @rules.map(rule => rule.written()).join("") + "{@fallback.name}: otherwise\n"
+}
+
+// Returns each form that a count selects, with its first three counts.
+pub fn ModelLanguage.slots(self) -> List<(Form, List<Count>)> {
+  by_form = List.filled_by(model_counts, n => Count(n)).group_by(n => @form(n))
+  Form.all.filter_map(form => (form, copy (try by_form.get(form)).first_items(3)))
+}
+
 fn ModelLanguage.hole(self, message: Message, form: Form) -> Hole? {
   @holes.first_where(hole => hole.message == message and hole.form == form)
 }
@@ -203,9 +219,7 @@ pub fn ModelGame.messages(self) -> List<Message> {
 pub fn ModelGame.rule_file(self) -> Text {
   var file = ""
   for language in @languages_in(:rules) {
-    file += "[{language.code.name}]\n"
-    for rule in language.rules { file += rule.written() }
-    file += "{language.fallback.name}: otherwise\n"
+    file += "[{language.code.name}]\n{language.rule_lines()}"
   }
 
   file
