@@ -18,7 +18,7 @@ pub fn Rule.matches(self, count: Count) -> Bool {
   @alternatives.any(relations => relations.all(relation => relation.holds(count)))
 }
 
-fn Rule.is_otherwise(self) -> Bool { @alternatives.any(relations => relations.is_empty()) }
+pub fn Rule.is_otherwise(self) -> Bool { @alternatives.any(relations => relations.is_empty()) }
 
 pub type Table { pub readonly rules: List<Rule> }
   claim @rules.any(rule => rule.is_otherwise())
