@@ -6,7 +6,8 @@ import ./catalog { Catalog }
 import ./forms { Count }
 import ./legacy { Legacy }
 import ./old_choice
-import ./patterns { PeriodTooLong }
+import ./patterns { Pattern, PeriodTooLong }
+import ./po_export { Original }
 import ./report { Report }
 import ./rule_file
 import ./sections { Mistake }
@@ -19,6 +20,8 @@ type Command =
   | check(rules: cli.File, messages: cli.File)
   // print a message for each count
   | say(rules: cli.File, messages: cli.File, language: Text, message: Text, counts: Counts)
+  // print a language's PO file, for its translator
+  | export(rules: cli.File, messages: cli.File, source: Text, language: Text)
 
 Command is cli.Cli
 
@@ -56,12 +59,13 @@ fn print_help(lines: [LogLine]) -> u8 {
   0
 }
 
+const period_too_long = "the divisors' least common multiple is above the largest count"
+
 // This many take up to about a second.
 const slow_comparisons = 100_000_000
 
-fn warn_if_slow(language: Str, versions: Versions) {
-  cover = versions.pattern().cover()
-  comparisons = versions.after.comparisons()
+fn warn_if_slow(language: Str, pattern: Pattern, comparisons: Int) {
+  cover = pattern.cover()
   if cover.size() * comparisons > slow_comparisons {
     counts = "{cover.size()} counts to try (period {cover.period})"
     work = "{counts}, with up to {comparisons.with_noun("comparison", "comparisons")} each"
@@ -93,11 +97,11 @@ fn survey_language(language: Str, rules: Table) -> Survey {
 
   {
     versions = Versions { before: old_choice.load(language), after: rules }
-    warn_if_slow(language, versions)
+    warn_if_slow(language, versions.pattern(), rules.comparisons())
     Survey.of(versions)
   } catch e {
     message = match e {
-      PeriodTooLong(_) => "the divisors' least common multiple is above the largest count"
+      PeriodTooLong(_) => period_too_long
       old_choice.WrongDeclaration(wrong) =>
         "the old module's choice for {wrong.count} contradicts its threshold and divisors"
     }
@@ -152,6 +156,19 @@ fn check(all_tables: Map<Text, Table>, texts: Catalog) -> u8 {
   if verdicts.is_all_ready() { 0 } else { Problem.untranslated.exit_code }
 }
 
+fn rules_for(all_tables: Map<Text, Table>, language: Str) -> read Table {
+  all_tables.get(language)
+    else fail Failure { problem: :bad_input, message: "there are no rules for {language}" }
+}
+
+fn text_for(rules: Table, texts: Catalog, language: Str, name: Str, count: Count) -> Str {
+  form = rules.form(count)
+  texts.text(language, name, form) else fail Failure {
+    problem: :untranslated,
+    message: "{language} has no text for {name}.{form.name}, which {count} selects",
+  }
+}
+
 // What the old module has filled in so far, and the counts that it was given.
 spec fn filled_lines() -> [u8] {
   Legacy.fill.calls.flat_map(call => (call.result else "").bytes + ['\n'])
@@ -187,8 +204,7 @@ fn say(
     fails Failure { problem: :lost_output, .. } or print never called
   }
 
-  chooser = all_tables.get(language)
-    else fail Failure { problem: :bad_input, message: "there are no rules for {language}" }
+  chooser = rules_for(all_tables, language)
   if not texts.names.has(name) {
     fail Failure { problem: :bad_input, message: "there's no message named {name}" }
   }
@@ -197,13 +213,28 @@ fn say(
   for at, count in counts {
     invariant output.bytes == filled_lines() and filled_counts() == counts[..at]
 
-    form = chooser.form(count)
-    text = texts.text(language, name, form) else fail Failure {
-      problem: :untranslated,
-      message: "{language} has no text for {name}.{form.name}, which {count} selects",
-    }
-
+    text = text_for(chooser, texts, language, name, count)
     output.add("{Legacy.fill(text, count)}\n")
+  }
+
+  print(output)
+  0
+}
+
+fn export_po(all_tables: Map<Text, Table>, texts: Catalog, source: Str, language: Str) -> u8 {
+  source_rules = rules_for(all_tables, source)
+  rules = rules_for(all_tables, language)
+  originals = texts.names.map(name => Original {
+    name,
+    singular: text_for(source_rules, texts, source, name, 1),
+    plural: text_for(source_rules, texts, source, name, 2),
+  })
+
+  output = {
+    warn_if_slow(language, rules.pattern(), rules.comparisons())
+    po_export.file(rules, texts, language, originals)
+  } catch PeriodTooLong {} {
+    fail Failure { problem: :bad_input, message: "{language}: {period_too_long}" }
   }
 
   print(output)
@@ -245,7 +276,9 @@ fn main() -> u8 {
   }
 
   // A command whose files were read is carried out, and only once.
-  claim cli.read<Command> failed or load failed or check.calls.size + say.calls.size == 1
+  claim cli.read<Command> failed
+    or load failed
+    or check.calls.size + say.calls.size + export_po.calls.size == 1
 
   // The exit code is the one that `check` chose, and is 2 or 3 if it came to no verdict.
   claim every check(_, _) returned code { result == code }
@@ -254,7 +287,7 @@ fn main() -> u8 {
   // `say` exits with 0 just when it has printed every message.
   claim not (cli.read<Command> returned :say(_, _, _, _, _)) or (result == 0) == (say returned _)
 
-  claim never uses Stdout except [check, say, print_help, cli.read, cli.report]
+  claim never uses Stdout except [check, say, export_po, print_help, cli.read, cli.report]
   claim before print_help(_) { cli.read<Command> failed }
 
   {
@@ -266,6 +299,8 @@ fn main() -> u8 {
       :check(rules, messages) => check(load(rules, rule_file.parse), load(messages, catalog.parse))
       :say(rules, messages, language, name, counts) =>
         say(load(rules, rule_file.parse), load(messages, catalog.parse), language, name, counts)
+      :export(rules, messages, source, language) =>
+        export_po(load(rules, rule_file.parse), load(messages, catalog.parse), source, language)
     }
   } catch failure {
     io.report(failure.problem.exit_code, "plurals: {system.unquoted_line(failure.message)}")

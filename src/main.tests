@@ -171,3 +171,103 @@ test "say has every text of a ready language, and lacks one of any other" (
     }
   })
 }
+
+const english = "[en]\none: n = 1\nother: otherwise\n\n"
+const english_coins = "[en]\ncoins.one = %d coin\ncoins.other = %d coins\n"
+
+// Runs a command on files named rules and messages. English rules are added to those given.
+fn expect_outcome(command: Str, rules: Str, messages: Str, expected: CommandResult) {
+  with_example(() => {
+    write_file("rules", english + rules)
+    write_file("messages", messages)
+    expect run_command(command) == expected
+  })
+}
+
+test "export lays out a PO file, with the source's unfilled texts" with scenarios {
+  messages = """
+    [en]
+    lives.one = %d "extra" life \\o/
+    lives.other = %d "extra" lives, 100%% free
+    coins.one = %d coin
+    coins.other = %d coins
+
+    [ja]
+    coins.one = コイン一枚
+    coins.other = コイン%d枚
+    lives.other =
+
+    """
+
+  stdout = """
+    msgid ""
+    msgstr ""
+    "Language: ja\\n"
+    "MIME-Version: 1.0\\n"
+    "Content-Type: text/plain; charset=UTF-8\\n"
+    "Content-Transfer-Encoding: 8bit\\n"
+    "Plural-Forms: nplurals=1; plural=0;\\n"
+
+    #. [0] other: 0, 1, 2
+    msgctxt "lives"
+    msgid "%d \\"extra\\" life \\\\o/"
+    msgid_plural "%d \\"extra\\" lives, 100%% free"
+    msgstr[0] ""
+
+    #. [0] other: 0, 1, 2
+    msgctxt "coins"
+    msgid "%d coin"
+    msgid_plural "%d coins"
+    msgstr[0] "コイン%d枚"
+
+    """
+
+  rules = "[ja]\nother: otherwise\none: n = 1\n"
+  expect_outcome("export rules messages en ja", rules, messages, CommandResult { stdout })
+}
+
+test "export takes the source's texts by its own rules, and has a line for each slot"
+    with scenarios {
+  ending = """
+    "Plural-Forms: nplurals=3; plural=n<2 ? 0 : n%1000000==0 ? 1 : 2;\\n"
+
+    #. [0] one: 0, 1
+    #. [1] many: 1000000, 2000000, 3000000
+    #. [2] other: 2, 3, 4
+    msgctxt "coins"
+    msgid "%d moneta"
+    msgid_plural "%d monety"
+    msgstr[0] "%d pièce"
+    msgstr[1] ""
+    msgstr[2] "%d pièces"
+
+    """
+
+  with_example(() => {
+    outcome = run_command("export rules messages pl fr")
+    expect outcome.exit_code == 0 and outcome.stderr == "" and outcome.stdout.ends_with(ending)
+  })
+}
+
+test "export fails as say does if the source lacks a text" with scenarios {
+  expect_outcome(
+    "export rules messages en ja",
+    "[ja]\nother: otherwise\n",
+    english_coins + "lives.one = %d life\n",
+    refusal(1, "en has no text for lives.other, which 2 selects"),
+  )
+}
+
+test "export refuses a source or a language without rules" with scenarios {
+  command = "export rules messages {each("en de", "de en")}"
+  expect_outcome(command, "", english_coins, refusal(2, "there are no rules for de"))
+}
+
+test "export refuses divisors that never line up" with scenarios {
+  expect_outcome(
+    "export rules messages en ru",
+    "[ru]\none: n % {max_count} = 1 or n % 2 = 1\nmany: otherwise",
+    english_coins,
+    refusal(2, "ru: the divisors' least common multiple is above the largest count"),
+  )
+}
