@@ -60,15 +60,15 @@ pub fn Formula.value(self, count: Count) -> Count {
   }
 }
 
-pub fn all_of(take parts: List<Formula>) -> Formula {
+fn all_of(take parts: List<Formula>) -> Formula {
   if parts.size == 1 { parts[0] } else { :all_of(parts) }
 }
 
-pub fn any_of(take parts: List<Formula>) -> Formula {
+fn any_of(take parts: List<Formula>) -> Formula {
   if parts.size == 1 { parts[0] } else { :any_of(parts) }
 }
 
-pub fn choose(take branches: List<Branch>, take fallback: Formula) -> Formula {
+fn choose(take branches: List<Branch>, take fallback: Formula) -> Formula {
   if branches.is_empty() { fallback } else { :choose(branches, fallback) }
 }
 

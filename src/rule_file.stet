@@ -12,7 +12,7 @@ import ./tables { Relation, Rule, Table }
 const letters = ascii_set_where(c => c is 'a'..='z' | 'A'..='Z')
 const digits = ascii_set("0123456789")
 
-fn parse_number(edit scanner: Scanner) -> Count {
+pub fn parse_number(edit scanner: Scanner) -> Count {
   word = scanner.eat_word(digits)
   if word.is_empty() { fail scanner.error("expected a whole number") }
   word.to_int() else fail scanner.error("{word} is above the largest count, {max_count}")
