@@ -1,6 +1,7 @@
 // The formula in a PO file's Plural-Forms, which gives each count a slot. It means what it would in
 // C: a condition gives 1 or 0, and any number but 0 is true.
 import ./forms { Count, Divisor, Form, Range, max_count }
+import ./patterns { Pattern }
 import ./tables { Relation, Rule, Table }
 
 // An operator comes before any that its symbol starts with, so a parser can try them in order.
@@ -57,6 +58,28 @@ pub fn Formula.value(self, count: Count) -> Count {
 
       fallback.value(count)
     }
+  }
+}
+
+pub fn Formula.comparisons(self) -> List<Comparison> {
+  match self {
+    :number(_) => []
+    :compare(comparison) => [comparison]
+    :negate(part) => part.comparisons()
+    :all_of(parts) | :any_of(parts) => parts.flat_map(part => part.comparisons())
+    :choose(branches, fallback) => branches.flat_map(
+      branch => branch.condition.comparisons() + branch.outcome.comparisons()
+    ) + fallback.comparisons()
+  }
+}
+
+// Returns the thresholds and divisors that the formula looks at.
+pub fn Formula.pattern(self) -> Pattern {
+  comparisons = @comparisons()
+  numbers = comparisons.filter(used => used.divisor is none).map(used => used.number)
+  Pattern {
+    thresholds: numbers + numbers.filter_map(number => number.checked_add(1)),
+    divisors: comparisons.filter_map(used => used.divisor),
   }
 }
 
