@@ -51,9 +51,9 @@ pub fn Catalog.text(self, language: Str, name: Str, form: Form) -> Str? {
 }
 
 // One line of a section.
-data Entry { name: Str, form: Form, text: Str }
+pub data Entry { name: Str, form: Form, text: Str }
 
-fn parse_entry(line: Line) -> Entry {
+pub fn parse_entry(line: Line) -> Entry {
   (key, some(text)) = line.text.cut('=') else fail line.mistake("expected MESSAGE.FORM = TEXT")
   (name, some(form_name)) = key.trim().cut_last('.')
     else fail line.mistake("expected a message's name and a form, such as coins.one")
