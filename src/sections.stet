@@ -17,7 +17,7 @@ pub fn is_name(text: Str) -> Bool {
 }
 
 // A zero byte would cut a message short in C, and the others could take over a terminal.
-fn is_control(char: Char) -> Bool { char != '\t' and Int(char) is 0..=0x1f | 0x7f..=0x9f }
+pub fn is_control(char: Char) -> Bool { char != '\t' and Int(char) is 0..=0x1f | 0x7f..=0x9f }
 
 fn parse_heading(line: Line) -> Text {
   if line.text.strip_prefix("[")?.strip_suffix("]") is some(language) and is_name(language) {

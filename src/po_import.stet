@@ -1,0 +1,119 @@
+// Decides whether a translator's PO file is accepted, and which of its texts are taken.
+import ./catalog
+import ./forms { Count, Form }
+import ./message_file { Update }
+import ./plural_forms { PluralForms }
+import ./po_file { Entry, Quoted }
+import ./sections { Line, Mistake }
+
+// `entries` leaves out the header.
+pub data Delivery { plural_forms: PluralForms, plural_forms_line: Int, entries: List<Entry> }
+
+fn is_header(entry: Entry) -> Bool { entry.context is none and entry.id.is_empty() }
+
+fn mistake_in(entry: Entry, take message: Text) -> Mistake {
+  Mistake { line_number: entry.line_number, message }
+}
+
+// Returns the value of one of the header's fields.
+fn field(header: Entry, name: Str) -> Line {
+  var found: Line? = none
+  for line in header.texts[0].lines() {
+    (key, some(value)) = line.text.cut(':') else continue
+    if not key.trim().equals_no_case_ascii(name) { continue }
+    if found is not none { fail line.mistake("{name} is already given above") }
+    found = Line { number: line.number, text: value.trim() }
+  }
+
+  found else fail mistake_in(header, "the header has no {name}")
+}
+
+pub fn parse(file: Str, language: Str) -> Delivery {
+  var entries = po_file.parse(file)
+  position = entries.find_where(is_header) else fail Mistake {
+    line_number: 1,
+    message: "there's no header with Language and Plural-Forms",
+  }
+
+  header = entries.remove(position)
+  if entries.first_where(is_header) is some(second) {
+    fail mistake_in(second, "there's already a header")
+  }
+
+  named = field(header, "Language")
+  if named.text.replace("_", "-") != language.replace("_", "-") {
+    fail named.mistake("the Language is \"{named.text}\", and not {language}")
+  }
+
+  wording = field(header, "Plural-Forms")
+  parsed = plural_forms.parse(wording.text) catch e {
+    fail wording.mistake("Plural-Forms: {e.message}")
+  }
+
+  Delivery { plural_forms: parsed, plural_forms_line: wording.number, entries }
+}
+
+// Returns none for a text that shows nothing.
+fn usable_text(quoted: Quoted) -> Str? {
+  text = quoted.text.trim()
+  if not catalog.is_visible(text) { return none }
+  if quoted.text.has('\n') or text.chars.any(sections.is_control) {
+    fail Mistake {
+      line_number: quoted.line_number,
+      message: "a message file can't hold a text with a line break or a control character",
+    }
+  }
+
+  text
+}
+
+fn updates_from(entry: Entry, name: Str, slots: Map<Form, Count>) -> List<Update> {
+  var updates = List<Update>()
+  for form in Form.all {
+    if slots.get(form) is some(slot) and usable_text(entry.texts[slot]) is some(text) {
+      updates.push(Update { name, form, text })
+    }
+  }
+
+  updates
+}
+
+// Returns none if the entry isn't for one of our messages.
+fn name_among(entry: Entry, names: Set<Text>) -> Str? {
+  name = try entry.context
+  if names.has(name) { name } else { none }
+}
+
+// Returns the texts to import, in the order of the entries and then of the forms.
+pub fn Delivery.updates(self, names: Set<Text>, slots: Map<Form, Count>) -> List<Update> {
+  var updates = List<Update>(), seen = Set<Text>()
+  for entry in @entries {
+    name = name_among(entry, names) else continue
+    if seen.has(name) {
+      fail mistake_in(entry, "there's already an entry for {name}")
+    }
+
+    seen.add(name)
+    if entry.is_fuzzy { continue }
+
+    if entry.texts.size != @plural_forms.slot_count {
+      texts = entry.texts.size.with_noun("text", "texts")
+      fail mistake_in(entry, "{name} has {texts}, but nplurals is {@plural_forms.slot_count}")
+    }
+
+    updates.append(updates_from(entry, name, slots))
+  }
+
+  updates
+}
+
+// Returns a warning for each entry that isn't for one of our messages.
+pub fn Delivery.warnings(self, names: Set<Text>) -> List<Mistake> {
+  @entries.filter(entry => name_among(entry, names) is none).map(entry => {
+    if entry.context is some(name) {
+      mistake_in(entry, "skipped, as there's no message named {name}")
+    } else {
+      mistake_in(entry, "skipped, as the entry for \"{entry.id}\" has no msgctxt")
+    }
+  })
+}
