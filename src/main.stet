@@ -3,11 +3,14 @@ import cli
 import io
 import system
 import ./catalog { Catalog }
-import ./forms { Count }
+import ./forms { Count, Form }
 import ./legacy { Legacy }
+import ./message_file { MessageFile }
 import ./old_choice
+import ./pairing { Choosers, Disagreement }
 import ./patterns { Pattern, PeriodTooLong }
 import ./po_export { Original }
+import ./po_import { Delivery }
 import ./report { Report }
 import ./rule_file
 import ./sections { Mistake }
@@ -22,6 +25,8 @@ type Command =
   | say(rules: cli.File, messages: cli.File, language: Text, message: Text, counts: Counts)
   // print a language's PO file, for its translator
   | export(rules: cli.File, messages: cli.File, source: Text, language: Text)
+  // print the message file with a PO file's texts put in
+  | import(rules: cli.File, messages: cli.File, language: Text, po: cli.File)
 
 Command is cli.Cli
 
@@ -35,12 +40,16 @@ table Problem  | exit_code: u8 {
 
 type Failure { problem: Problem, message: Text }
 
+fn located(file: cli.File, mistake: Mistake) -> Text {
+  "{file.text()}:{mistake.line_number}: {mistake.message}"
+}
+
 fn load<T: Owned>(file: cli.File, parse: fn(Str) -> T fails Mistake) -> T {
   claim if fails { fails Failure { problem: :bad_input, .. } }
 
   text = io.read_text(file.path()) catch e { fail Failure { problem: :bad_input, message: "{e}" } }
   parse(text) catch e {
-    fail Failure { problem: :bad_input, message: "{file.text()}:{e.line_number}: {e.message}" }
+    fail Failure { problem: :bad_input, message: located(file, e) }
   }
 }
 
@@ -241,6 +250,42 @@ fn export_po(all_tables: Map<Text, Table>, texts: Catalog, source: Str, language
   0
 }
 
+fn pair_slots(language: Str, rules: Table, delivery: Delivery, po: cli.File) -> Map<Form, Count> {
+  choosers = Choosers { rules, plural_forms: delivery.plural_forms }
+  {
+    warn_if_slow(language, choosers.pattern(), choosers.comparisons())
+    choosers.pair()
+  } catch e {
+    message = match e {
+      PeriodTooLong(_) => "{language}: {period_too_long}"
+      Disagreement(:clash(count)) => "Plural-Forms disagrees with the rules, first at {count}"
+      Disagreement(:slot_too_high(count)) =>
+        "Plural-Forms gives {count} the slot {choosers.slot(count)}, which isn't below nplurals"
+    }
+
+    mistake = Mistake { line_number: delivery.plural_forms_line, message }
+    fail Failure { problem: :bad_input, message: located(po, mistake) }
+  }
+}
+
+fn import_po(all_tables: Map<Text, Table>, messages: MessageFile, po: cli.File) -> u8 {
+  language = messages.language
+  rules = rules_for(all_tables, language)
+  delivery = load(po, file => po_import.parse(file, language))
+  slots = pair_slots(language, rules, delivery, po)
+  names = Set.of(messages.texts.names)
+  updates = delivery.updates(names, slots) catch e {
+    fail Failure { problem: :bad_input, message: located(po, e) }
+  }
+
+  for warning in delivery.warnings(names) {
+    Log.line("plurals: {system.unquoted_line(located(po, warning))}")
+  }
+
+  print(messages.updated(updates))
+  0
+}
+
 // Whether the tables and texts are what the two files were read to hold.
 spec fn were_loaded(
   rules: cli.File,
@@ -278,7 +323,7 @@ fn main() -> u8 {
   // A command whose files were read is carried out, and only once.
   claim cli.read<Command> failed
     or load failed
-    or check.calls.size + say.calls.size + export_po.calls.size == 1
+    or check.calls.size + say.calls.size + export_po.calls.size + import_po.calls.size == 1
 
   // The exit code is the one that `check` chose, and is 2 or 3 if it came to no verdict.
   claim every check(_, _) returned code { result == code }
@@ -287,7 +332,15 @@ fn main() -> u8 {
   // `say` exits with 0 just when it has printed every message.
   claim not (cli.read<Command> returned :say(_, _, _, _, _)) or (result == 0) == (say returned _)
 
-  claim never uses Stdout except [check, say, export_po, print_help, cli.read, cli.report]
+  claim never uses Stdout except [
+    check,
+    say,
+    export_po,
+    import_po,
+    print_help,
+    cli.read,
+    cli.report,
+  ]
   claim before print_help(_) { cli.read<Command> failed }
 
   {
@@ -301,6 +354,11 @@ fn main() -> u8 {
         say(load(rules, rule_file.parse), load(messages, catalog.parse), language, name, counts)
       :export(rules, messages, source, language) =>
         export_po(load(rules, rule_file.parse), load(messages, catalog.parse), source, language)
+      :import(rules, messages, language, po) => import_po(
+        load(rules, rule_file.parse),
+        load(messages, text => message_file.parse(text, language)),
+        po,
+      )
     }
   } catch failure {
     io.report(failure.problem.exit_code, "plurals: {system.unquoted_line(failure.message)}")

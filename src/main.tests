@@ -271,3 +271,216 @@ test "export refuses divisors that never line up" with scenarios {
     refusal(2, "ru: the divisors' least common multiple is above the largest count"),
   )
 }
+
+fn expect_import(language: Str, rules: Str, messages: Str, po: Str, expected: CommandResult) {
+  with_example(() => {
+    write_file("rules", english + "[{language}]\n{rules}")
+    write_file("messages", messages)
+    write_file("in.po", po)
+    expect run_command("import rules messages {language} in.po") == expected
+  })
+}
+
+test "import takes a PO file as a translator's tool has rewritten it" with scenarios {
+  messages = """
+    [pl]
+    # Checked for the shop screen.
+    coins.one=%d moneta
+    coins.few = %d monet
+    keys.one = %d klucz
+
+    # The source.
+    [en]
+    coins.one = %d coin
+    coins.other = %d coins
+    lives.one = %d life
+    lives.other = %d lives
+    keys.one = %d key
+    keys.other = %d keys
+
+    """
+
+  po = """
+    # Polish texts.
+    msgid ""
+    msgstr ""
+    "Project-Id-Version: game\\n"
+    "Language: pl\\n"
+    "Content-Type: text/plain; charset=UTF-8\\n"
+    "Plural-Forms: nplurals=3; plural=(n==1 ? 0 : n%10>=2 && n%10<=4 && (n%100<10 "
+    "|| n%100>=20) ? 1 : 2);\\n"
+
+    #. [0] one: 1
+    #, c-format
+    msgctxt "lives"
+    msgid "%d life"
+    msgid_plural "%d lives"
+    msgstr[0] "%d \\"życie\\""
+    msgstr[1] ""
+    "%d "
+    "życia"
+    msgstr[2] " %d żyć "
+
+    msgctxt "coins"
+    msgid "%d coin"
+    msgid_plural "%d coins"
+    msgstr[0] "%d moneta"
+    msgstr[1] "%d monety"
+    msgstr[2] "%d monet"
+
+    #, fuzzy, c-format
+    msgctxt "keys"
+    msgid "%d key"
+    msgid_plural "%d keys"
+    msgstr[0] "%d klawisz"
+    msgstr[1] "%d klawisze"
+    msgstr[2] "%d klawiszy"
+
+    msgctxt "gems"
+    msgid "%d gem"
+    msgid_plural "%d gems"
+    msgstr[0] "%d klejnot"
+    msgstr[1] "%d klejnoty"
+    msgstr[2] "%d klejnotów"
+
+    #~ msgctxt "coins"
+    #~ msgid "%d penny"
+    #~ msgid_plural "%d pennies"
+    #~ msgstr[0] "%d grosz"
+    #~ msgstr[1] "%d grosze"
+    #~ msgstr[2] "%d groszy"
+
+    """
+
+  stdout = """
+    [pl]
+    # Checked for the shop screen.
+    coins.one=%d moneta
+    coins.few = %d monety
+    keys.one = %d klucz
+    lives.one = %d "życie"
+    lives.few = %d życia
+    lives.many = %d żyć
+    coins.many = %d monet
+
+    # The source.
+    [en]
+    coins.one = %d coin
+    coins.other = %d coins
+    lives.one = %d life
+    lives.other = %d lives
+    keys.one = %d key
+    keys.other = %d keys
+
+    """
+
+  rules = "one: n = 1\nfew: n % 10 = 2..4 and n % 100 != 12..14\nmany: otherwise\n"
+  stderr = "plurals: in.po:36: skipped, as there's no message named gems\n"
+  expect_import("pl", rules, messages, po, CommandResult { stdout, stderr })
+}
+
+// A PO file whose Plural-Forms is on line 5, and whose texts start on line 10.
+fn coins_po(language: Str, formula: Str, texts: [Str]) -> Text {
+  var po = """
+    msgid ""
+    msgstr ""
+    "Language: {language}\\n"
+    "Content-Type: text/plain; charset=UTF-8\\n"
+    "Plural-Forms: nplurals={texts.size}; plural={formula};\\n"
+
+    msgctxt "coins"
+    msgid "%d coin"
+    msgid_plural "%d coins"
+
+    """
+
+  for slot, text in texts { po += "msgstr[{slot}] \"{text}\"\n" }
+  po
+}
+
+test "import matches reordered slots, and adds a section" with scenarios {
+  formula = "(n%10==1 && n%100!=11 ? 0 : n != 0 ? 1 : 2)"
+  section = "[lv]\ncoins.zero = %d monētu\ncoins.one = %d monēta\ncoins.other = %d monētas\n"
+  expect_import(
+    "lv",
+    "zero: n = 0\none: n % 10 = 1 and n % 100 != 11\nother: otherwise\n",
+    english_coins,
+    coins_po("lv", formula, ["%d monēta", "%d monētas", "%d monētu"]),
+    CommandResult { stdout: "{english_coins}\n{section}" },
+  )
+}
+
+test "import skips blank texts and a slot that no count gets" with scenarios {
+  rules = """
+    one: n % 10 = 1 and n % 100 != 11
+    few: n % 10 = 2..4 and n % 100 != 12..14
+    many: n % 10 = 0, 5..9 or n % 100 = 11..14
+    other: otherwise
+    """
+
+  formula = "(n%10==1 && n%100!=11 ? 0 : n%10>=2 && n%10<=4 && !(n%100>=12 && n%100<=14) ? 1 : "
+    + "n%10==0 || (n%10>=5 && n%10<=9) || (n%100>=11 && n%100<=14) ? 2 : 3)"
+  above = english_coins + "\n[ru]\ncoins.one = %d монета\n"
+  expect_import(
+    "ru",
+    rules,
+    above + "coins.few =\ncoins.many = %d монет\n",
+    coins_po("ru", formula, ["", "%d монеты", "\u{200b}", "%d монеты"]),
+    CommandResult { stdout: above + "coins.few = %d монеты\ncoins.many = %d монет\n" },
+  )
+}
+
+test "import refuses a clash that comes from our divisor" with scenarios {
+  expect_import(
+    "fr",
+    "one: n < 2\nmany: n % 1000000 = 0\nother: otherwise\n",
+    english_coins,
+    coins_po("fr", "(n > 1)", ["%d pièce", "%d pièces"]),
+    refusal(2, "in.po:5: Plural-Forms disagrees with the rules, first at 1000000"),
+  )
+}
+
+test "import refuses a clash that comes from the PO file's threshold" with scenarios {
+  expect_import(
+    "pt-BR",
+    "one: n = 0..1\nother: otherwise\n",
+    english_coins,
+    coins_po("pt_BR", "n<=1 || n>5000000000000 && n%10==7 ? 0 : 1", ["%d moeda", "%d moedas"]),
+    refusal(2, "in.po:5: Plural-Forms disagrees with the rules, first at 5000000000007"),
+  )
+}
+
+test "import's other refusals name the PO file and the line" with scenarios {
+  (po, message) = each(
+    (
+      coins_po("de", "(n != 1)", ["%d Münze", `%d Münzen\nim Beutel`]),
+      "11: a message file can't hold a text with a line break or a control character",
+    ),
+    (coins_po("de", "n != 1", ["a", `b\`]), "11: the string has no closing quote"),
+    (coins_po("nl", "n != 1", ["a", "b"]), `3: the Language is "nl", and not de`),
+    (
+      coins_po("de", "n - 1", ["a", "b"]),
+      `5: Plural-Forms: expected the end of the formula before "- 1;"`,
+    ),
+    (
+      coins_po("de", "n == 1 ? 2 : 0", ["a", "b"]),
+      "5: Plural-Forms gives 1 the slot 2, which isn't below nplurals",
+    ),
+    (
+      coins_po("de", "n % {max_count} == 1 || n % 2 == 1", ["a", "b"]),
+      "5: de: the divisors' least common multiple is above the largest count",
+    ),
+  )
+  expect_import(
+    "de",
+    "one: n = 1\nother: otherwise",
+    english_coins,
+    po,
+    refusal(2, "in.po:{message}"),
+  )
+}
+
+test "import refuses a language without rules" with scenarios {
+  command = "import rules messages de absent"
+  expect_outcome(command, "", english_coins, refusal(2, "there are no rules for de"))
+}
