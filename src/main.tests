@@ -484,3 +484,60 @@ test "import refuses a language without rules" with scenarios {
   command = "import rules messages de absent"
   expect_outcome(command, "", english_coins, refusal(2, "there are no rules for de"))
 }
+
+test "an export has the model's slots and texts, and importing it changes nothing" (game: ModelGame)
+    with scenarios {
+  with_game(game, () => {
+    for language in game.languages {
+      code = language.code.name
+      exported = run_command("export rules messages {code} {code}")
+      expect exported.exit_code == game.expected_export_code(language.code)
+      if exported.exit_code != 0 {
+        expect exported.stdout == ""
+        continue
+      }
+
+      expect exported.stdout.ends_with(game.expected_entries(language.code))
+      write_file("in.po", exported.stdout)
+      expect run_command("import rules messages {code} in.po")
+        == CommandResult { stdout: game.message_file() }
+    }
+  })
+}
+
+test "any text that a message file can hold survives the trip" (drawn: Text) with scenarios {
+  text = "\\{drawn.chars.filter(char => not sections.is_control(char)).map(char => "{char}").join("")}\t\"\\n"
+  messages = "\u{feff}[de]\r\n coins.other={text}\t\r\ncoins.one=\u{200b}\n{english_coins}# end"
+  with_example(() => {
+    write_file("rules", english + "[de]\none: n = 1\nother: otherwise")
+    write_file("messages", messages)
+    write_file("in.po", run_command("export rules messages en de").stdout)
+    expect run_command("import rules messages de in.po") == CommandResult { stdout: messages }
+
+    write_file("messages", english_coins)
+    expect run_command("import rules messages de in.po")
+      == CommandResult { stdout: "{english_coins}\n[de]\ncoins.other = {text}\n" }
+  })
+}
+
+test "after an import, each count says the text that the PO file gives it" (
+  language: ModelLanguage,
+  far: Count,
+) with scenarios {
+  counts = List.filled_by(320, n => Count(n)) + [far, max_count]
+  with_example(() => {
+    write_file("rules", english + "[xx]\n{language.rule_lines()}")
+    write_file("messages", english_coins)
+    var po = run_command("export rules messages en xx").stdout
+    for number, (form, _) in language.slots() {
+      po = po.replace("msgstr[{number}] \"\"", "msgstr[{number}] \"%d {form.name}\"")
+    }
+
+    write_file("in.po", po)
+    write_file("messages", run_command("import rules messages xx in.po").stdout)
+    expect run_command("say rules messages xx coins {counts.map(count => "{count}").join(" ")}")
+      == CommandResult {
+        stdout: counts.map(count => "{count} {language.form(count).name}\n").join(""),
+      }
+  })
+}

@@ -288,3 +288,31 @@ pub fn ModelGame.expected_check(self) -> CommandResult {
   lines.push("{ready} of {total} {if total == 1 { "language" } else { "languages" }} ready")
   CommandResult { exit_code: if ready == total { 0 } else { 1 }, stdout: lines.join("\n") + "\n" }
 }
+
+// These two are about exporting a language with itself as the source.
+pub fn ModelGame.expected_export_code(self, code: Code) -> Int {
+  if @messages().is_empty() { return 2 }
+  @messages().map(message => @expected_say(code, message, [1, 2]).exit_code).max() else 0
+}
+
+pub fn ModelGame.expected_entries(self, code: Code) -> Text {
+  with_rules = @languages_in(:rules)
+  language = with_rules.first_where(language => language.code == code) else panic("it has rules")
+  slots = language.slots()
+  var entries = ""
+  for message in @messages() {
+    entries += "\n"
+    for number, (form, counts) in slots {
+      entries += "#. [{number}] {form.name}: {counts.map(n => "{n}").join(", ")}\n"
+    }
+
+    entries += "msgctxt \"{message.name}\"\n"
+    entries += "msgid \"{language.text(message, language.form(1)) else ""}\"\n"
+    entries += "msgid_plural \"{language.text(message, language.form(2)) else ""}\"\n"
+    for number, (form, _) in slots {
+      entries += "msgstr[{number}] \"{language.text(message, form) else ""}\"\n"
+    }
+  }
+
+  entries
+}

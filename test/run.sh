@@ -51,10 +51,16 @@ expect_text err 'no such file or folder'
 expect_exit 0 "$PROGRAM" --help
 expect_text out usage
 
+expect_exit 0 "$PROGRAM" export rules messages pl pl
+mv out pl.po
+expect_exit 0 "$PROGRAM" import rules messages pl pl.po
+cmp messages out
+
 # Lost output gives 3, whichever command printed it. Descriptor 4 is a pipe whose reader has gone.
 mkfifo pipe
 exec 3<> pipe 4> pipe 3<&-
-for command in 'check rules messages' 'say rules messages pl coins 1' --help 'say --help'; do
+for command in 'check rules messages' 'say rules messages pl coins 1' --help 'say --help' \
+    'export rules messages pl pl' 'import rules messages pl pl.po'; do
   for destination in '>&4' '> /dev/full' '>&-'; do
     expect_exit 3 sh -c "\"\$PROGRAM\" $command $destination"
     expect_text err 'the output is incomplete'
