@@ -52,35 +52,117 @@ pub fn Formula.value(self, count: Count) -> Count {
     :all_of(parts) => truth(parts.all(part => part.value(count) != 0))
     :any_of(parts) => truth(parts.any(part => part.value(count) != 0))
     :choose(branches, fallback) => {
-      for branch in branches {
-        if branch.condition.value(count) != 0 { return branch.outcome.value(count) }
+      taken = branches.find_where(branch => branch.condition.value(count) != 0)
+      if taken is some(at) { branches[at].outcome.value(count) } else { fallback.value(count) }
+    }
+  }
+}
+
+spec fn Formula.uses(self, comparison: Comparison) -> Bool {
+  match self {
+    :number(_) => false
+    :compare(own) => own == comparison
+    :negate(part) => part.uses(comparison)
+    :all_of(parts) | :any_of(parts) => parts.any(part => part.uses(comparison))
+    :choose(branches, fallback) => branches.any(
+      branch => branch.condition.uses(comparison) or branch.outcome.uses(comparison)
+    ) or fallback.uses(comparison)
+  }
+}
+
+fn Formula.add_comparisons(self, edit found: List<Comparison>) {
+  claim every used: Comparison {
+    if (old found).has(used) or @uses(used) { found.has(used) }
+  }
+
+  match self {
+    :number(_) => {}
+    :compare(comparison) => found.push(comparison)
+    :negate(part) => part.add_comparisons(edit found)
+    :all_of(parts) | :any_of(parts) => for at, part in parts {
+      invariant every used: Comparison {
+        if (old found).has(used) or parts[..at].any(done => done.uses(used)) { found.has(used) }
       }
 
-      fallback.value(count)
+      part.add_comparisons(edit found)
+    }
+    :choose(branches, fallback) => {
+      for at, branch in branches {
+        invariant every used: Comparison {
+          if (old found).has(used)
+              or branches[..at].any(done => done.condition.uses(used) or done.outcome.uses(used)) {
+            found.has(used)
+          }
+        }
+
+        branch.condition.add_comparisons(edit found)
+        branch.outcome.add_comparisons(edit found)
+      }
+
+      fallback.add_comparisons(edit found)
     }
   }
 }
 
 pub fn Formula.comparisons(self) -> List<Comparison> {
-  match self {
-    :number(_) => []
-    :compare(comparison) => [comparison]
-    :negate(part) => part.comparisons()
-    :all_of(parts) | :any_of(parts) => parts.flat_map(part => part.comparisons())
-    :choose(branches, fallback) => branches.flat_map(
-      branch => branch.condition.comparisons() + branch.outcome.comparisons()
-    ) + fallback.comparisons()
+  var found = List<Comparison>()
+  @add_comparisons(edit found)
+  found
+}
+
+proof fn values_are_alike(formula: Formula, a: Count, b: Count) {
+  require every used: Comparison {
+    if formula.uses(used) { used.holds(a) == used.holds(b) }
+  }
+
+  claim formula.value(a) == formula.value(b)
+
+  match formula {
+    :number(_) | :compare(_) => {}
+    :negate(part) => values_are_alike(part, a, b)
+    :all_of(parts) | :any_of(parts) => {
+      prove every part in parts { part.value(a) == part.value(b) } by {
+        values_are_alike(part, a, b)
+      }
+    }
+    :choose(branches, fallback) => {
+      prove every branch in branches {
+        branch.condition.value(a) == branch.condition.value(b)
+          and branch.outcome.value(a) == branch.outcome.value(b)
+      } by {
+        values_are_alike(branch.condition, a, b)
+        values_are_alike(branch.outcome, a, b)
+      }
+
+      values_are_alike(fallback, a, b)
+    }
   }
 }
 
 // Returns the thresholds and divisors that the formula looks at.
 pub fn Formula.pattern(self) -> Pattern {
+  claim every a: Count {
+    every b: Count {
+      if result.are_alike(a, b) { @value(a) == @value(b) }
+    }
+  }
+
   comparisons = @comparisons()
   numbers = comparisons.filter(used => used.divisor is none).map(used => used.number)
-  Pattern {
+  pattern = Pattern {
     thresholds: numbers + numbers.filter_map(number => number.checked_add(1)),
     divisors: comparisons.filter_map(used => used.divisor),
   }
+
+  prove every a: Count {
+    every b: Count {
+      if pattern.are_alike(a, b) { @value(a) == @value(b) }
+    }
+  } by {
+    if pattern.are_alike(a, b) { values_are_alike(self, a, b) }
+  }
+
+  pattern
 }
 
 fn all_of(take parts: List<Formula>) -> Formula {
@@ -99,7 +181,15 @@ fn compare(divisor: Divisor?, operator: Operator, number: Count) -> Formula {
   :compare(Comparison { divisor, operator, number })
 }
 
+spec fn remainder(count: Count, divisor: Divisor?) -> Int {
+  if divisor is some(by) { count % by } else { count }
+}
+
 fn inside(divisor: Divisor?, range: Range) -> Formula {
+  claim every count: Count {
+    (result.value(count) != 0) == range.has(remainder(count, divisor))
+  }
+
   if range.low == range.high { return compare(divisor, :equal, range.low) }
   if range.high == max_count { return compare(divisor, :at_least, range.low) }
   if range.low == 0 { return compare(divisor, :at_most, range.high) }
@@ -107,6 +197,10 @@ fn inside(divisor: Divisor?, range: Range) -> Formula {
 }
 
 fn outside(divisor: Divisor?, range: Range) -> Formula {
+  claim every count: Count {
+    (result.value(count) != 0) == not range.has(remainder(count, divisor))
+  }
+
   if range.low == range.high { return compare(divisor, :not_equal, range.low) }
   if range.high == max_count { return compare(divisor, :below, range.low) }
   if range.low == 0 { return compare(divisor, :above, range.high) }
@@ -114,6 +208,8 @@ fn outside(divisor: Divisor?, range: Range) -> Formula {
 }
 
 fn of_relation(relation: Relation) -> Formula {
+  claim every count: Count { (result.value(count) != 0) == relation.holds(count) }
+
   if relation.is_negated {
     all_of(relation.ranges.map(range => outside(relation.divisor, range)))
   } else {
@@ -122,20 +218,38 @@ fn of_relation(relation: Relation) -> Formula {
 }
 
 fn of_alternative(relations: [Relation]) -> Formula {
+  claim every count: Count {
+    (result.value(count) != 0) == relations.all(relation => relation.holds(count))
+  }
+
   all_of(relations.map(relation => of_relation(relation)))
 }
 
 fn of_rule(rule: Rule) -> Formula {
+  claim every count: Count { (result.value(count) != 0) == rule.matches(count) }
+
   any_of(rule.alternatives.map(relations => of_alternative(relations)))
 }
 
-// Returns a formula that gives each count the position of its form in `slots`, which has to have
-// every form that a count selects.
+spec fn outcome_in(branches: [Branch], count: Count) -> Int? {
+  at = try branches.find_where(branch => branch.condition.value(count) != 0)
+  branches[at].outcome.value(count)
+}
+
+// Returns a formula that gives each count the position of its form in `slots`.
 pub fn Formula.of(rules: Table, slots: [Form]) -> Formula {
+  proved require every count: Count { slots.has(rules.form(count)) }
+  claim every count: Count { slots.find(rules.form(count)) == result.value(count) }
+
   if slots.size == 1 { return :number(0) }
 
   var branches = List<Branch>()
-  for rule in rules.rules {
+  for at, rule in rules.rules {
+    invariant every count: Count {
+      outcome_in(branches, count)
+        == if rules.select(count) < at { slots.find(rules.form(count)) } else { none }
+    }
+
     if slots.find(rule.form) is some(slot) {
       branches.push(Branch { condition: of_rule(rule), outcome: :number(slot) })
     }
@@ -144,6 +258,7 @@ pub fn Formula.of(rules: Table, slots: [Form]) -> Formula {
   }
 
   // Every count takes some branch, so the last one needs no test.
+  prove every count: Count { outcome_in(branches, count) == slots.find(rules.form(count)) }
   last = branches.pop() else panic("the form that 0 selects has a slot")
   choose(branches, last.outcome)
 }

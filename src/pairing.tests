@@ -1,7 +1,5 @@
-import ./forms { max_count }
 import ./formulas { Formula }
 import ./model { ModelLanguage }
-import ./patterns { PeriodTooLong }
 
 fn pair(rules: Str, slot_count: Count, formula: Str) -> Map<Form, Count> {
   Choosers {

@@ -87,6 +87,12 @@ pub spec fn Cover.is_tight_for(self, pattern: Pattern) -> Bool {
     and @highest() == min((pattern.thresholds.max() else 0) + @period - 1, max_count)
 }
 
+pub spec fn are_rising(ranges: [Range]) -> Bool {
+  every at, range in ranges {
+    every earlier in 0..at { ranges[earlier].high < range.low }
+  }
+}
+
 pub spec fn Pattern.stands_for(self, range: Range, count: Count) -> Bool {
   any tried: Count {
     range.has(tried) and tried <= count and @are_alike(tried, count)
@@ -114,7 +120,7 @@ pub fn Pattern.cover(self) -> Cover {
     }
   }
 
-  claim if succeeds { result.is_tight_for(self) }
+  claim if succeeds { result.is_tight_for(self) and are_rising(result.ranges) }
   claim fails == (period_of(@divisors) fails _)
 
   period = period_of(@divisors)
@@ -122,7 +128,7 @@ pub fn Pattern.cover(self) -> Cover {
   var ranges = List<Range>(), low: Count = 0
   loop {
     invariant low == 0 or @thresholds.has(low)
-    invariant every range in ranges { range.high < low }
+    invariant are_rising(ranges) and every range in ranges { range.high < low }
     invariant every count: Count {
       if count < low {
         any range in ranges { @stands_for(range, count) }

@@ -9,8 +9,20 @@ const example_count = 3
 // `examples` has the three smallest counts that select the form, or all of them if there are fewer.
 pub data Slot { form: Form, examples: List<Count> }
 
+pub spec fn is_selected(rules: Table, form: Form) -> Bool {
+  any count: Count { rules.form(count) == form }
+}
+
 // Returns the first few counts in the cover for each form that has any.
 fn first_tried(rules: Table, cover: Cover) -> Map<Form, List<Count>> {
+  claim every range in cover.ranges {
+    every count: Count {
+      if range.has(count) { result.has(rules.form(count)) }
+    }
+  }
+
+  claim every form, _ in result { is_selected(rules, form) }
+
   var firsts = Map<Form, List<Count>>()
   for range in cover.ranges {
     for count in range.low..=range.high {
@@ -34,8 +46,14 @@ fn smallest_counts(rules: Table, form: Form, tried: [Count], period: Divisor) ->
 }
 
 pub fn slots_of(rules: Table) -> List<Slot> {
+  claim if succeeds {
+    result.map(slot => slot.form) == Form.all.filter(form => is_selected(rules, form))
+  }
+
   cover = rules.pattern().cover()
   firsts = first_tried(rules, cover)
+  prove every count: Count { firsts.has(rules.form(count)) }
+  prove every form: Form { firsts.has(form) == is_selected(rules, form) }
   Form.all
     .filter(form => firsts.has(form))
     .map(form => Slot { form, examples: smallest_counts(rules, form, firsts[form], cover.period) })
