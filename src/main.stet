@@ -57,6 +57,7 @@ fn load<T: Owned>(file: cli.File, parse: fn(Str) -> T fails Mistake) -> T {
 fn print(output: Str) {
   claim if succeeds { io.printed() == output.bytes }
   claim fails == (io.write_stdout failed)
+  claim if fails { fails Failure { problem: :lost_output, .. } }
 
   io.write_stdout(output) catch e {
     fail Failure { problem: :lost_output, message: "the output is incomplete: {e}" }
@@ -231,6 +232,20 @@ fn say(
 }
 
 fn export_po(all_tables: Map<Text, Table>, texts: Catalog, source: Str, language: Str) -> u8 {
+  // It prints the PO file for that language's own rules and texts, and nothing else.
+  claim if succeeds {
+    result == 0 and any po_export.file(rules, exported, asked, _) returned output {
+      asked == language
+        and all_tables.get(language) == rules
+        and identical(exported, texts)
+        and io.printed() == output.bytes
+    }
+  }
+
+  claim if fails {
+    fails Failure { problem: :lost_output, .. } or print never called
+  }
+
   source_rules = rules_for(all_tables, source)
   rules = rules_for(all_tables, language)
   originals = texts.names.map(name => Original {
@@ -251,6 +266,14 @@ fn export_po(all_tables: Map<Text, Table>, texts: Catalog, source: Str, language
 }
 
 fn pair_slots(language: Str, rules: Table, delivery: Delivery, po: cli.File) -> Map<Form, Count> {
+  claim if succeeds {
+    every count: Count {
+      result.get(rules.form(count)) == delivery.plural_forms.formula.value(count)
+    }
+  }
+
+  claim if fails { fails Failure { problem: :bad_input, .. } }
+
   choosers = Choosers { rules, plural_forms: delivery.plural_forms }
   {
     warn_if_slow(language, choosers.pattern(), choosers.comparisons())
@@ -268,7 +291,37 @@ fn pair_slots(language: Str, rules: Table, delivery: Delivery, po: cli.File) -> 
   }
 }
 
+spec fn was_delivered(po: cli.File, language: Str, delivery: Delivery) -> Bool {
+  any io.read_text(path, _) returned file {
+    path == po.path()
+      and po_import.parse(file, language) returns parsed
+      and identical(parsed, delivery)
+  }
+}
+
 fn import_po(all_tables: Map<Text, Table>, messages: MessageFile, po: cli.File) -> u8 {
+  // The slots are paired with the language's own rules, and the texts are taken by that pairing.
+  claim before pair_slots(_, rules, delivery, _) {
+    all_tables.get(messages.language) == rules and was_delivered(po, messages.language, delivery)
+  }
+
+  claim before MessageFile.updated(_, updates) {
+    any pair_slots(_, _, delivery, _) returned slots {
+      po_import.are_taken_from(updates, delivery.entries, Set.of(messages.texts.names), slots)
+    }
+  }
+
+  // It prints the updated message file, and nothing else.
+  claim if succeeds {
+    result == 0
+      and any MessageFile.updated(file, _) returned output {
+        identical(file, messages) and io.printed() == output.bytes
+      }
+  }
+
+  claim never fails Failure { problem: :untranslated, .. }
+  claim if fails { print failed or print never called }
+
   language = messages.language
   rules = rules_for(all_tables, language)
   delivery = load(po, file => po_import.parse(file, language))
@@ -286,6 +339,12 @@ fn import_po(all_tables: Map<Text, Table>, messages: MessageFile, po: cli.File) 
   0
 }
 
+spec fn were_rules_loaded(rules: cli.File, all_tables: Map<Text, Table>) -> Bool {
+  any io.read_text(path, _) returned file {
+    path == rules.path() and rule_file.parse(file) returns parsed and identical(parsed, all_tables)
+  }
+}
+
 // Whether the tables and texts are what the two files were read to hold.
 spec fn were_loaded(
   rules: cli.File,
@@ -293,12 +352,9 @@ spec fn were_loaded(
   messages: cli.File,
   texts: Catalog,
 ) -> Bool {
-  (any io.read_text(path, _) returned file {
-    path == rules.path() and rule_file.parse(file) returns parsed and identical(parsed, all_tables)
-  })
-    and any io.read_text(path, _) returned file {
-      path == messages.path() and catalog.parse(file) returns parsed and identical(parsed, texts)
-    }
+  were_rules_loaded(rules, all_tables) and any io.read_text(path, _) returned file {
+    path == messages.path() and catalog.parse(file) returns parsed and identical(parsed, texts)
+  }
 }
 
 fn main() -> u8 {
@@ -320,6 +376,28 @@ fn main() -> u8 {
     }
   }
 
+  claim before export_po(all_tables, texts, source, language) {
+    any cli.read<Command>(_, _, _, _, _) returned command {
+      command is :export(rules, messages, given_source, given_language)
+        and were_loaded(rules, all_tables, messages, texts)
+        and source == given_source
+        and language == given_language
+    }
+  }
+
+  claim before import_po(all_tables, file, po) {
+    any cli.read<Command>(_, _, _, _, _) returned command {
+      command is :import(rules, messages, language, given_po)
+        and identical(po, given_po)
+        and were_rules_loaded(rules, all_tables)
+        and any io.read_text(path, _) returned text {
+          path == messages.path()
+            and message_file.parse(text, language) returns parsed
+            and identical(parsed, file)
+        }
+    }
+  }
+
   // A command whose files were read is carried out, and only once.
   claim cli.read<Command> failed
     or load failed
@@ -331,6 +409,12 @@ fn main() -> u8 {
 
   // `say` exits with 0 just when it has printed every message.
   claim not (cli.read<Command> returned :say(_, _, _, _, _)) or (result == 0) == (say returned _)
+
+  // So do `export` and `import`, with their files.
+  claim not (cli.read<Command> returned :export(_, _, _, _))
+    or (result == 0) == (export_po returned _)
+  claim not (cli.read<Command> returned :import(_, _, _, _))
+    or (result == 0) == (import_po returned _)
 
   claim never uses Stdout except [
     check,

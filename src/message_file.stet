@@ -17,7 +17,25 @@ pub type MessageFile {
   last_line_number: Int?,
 }
 
+spec fn has_text_line(section: Section, number: Int, name: Str, form: Form) -> Bool {
+  any line in section.lines {
+    line.number == number
+      and catalog.parse_entry(line) returns entry
+      and entry.name == name
+      and entry.form == form
+  }
+}
+
+spec fn are_numbers_in(numbers: Map<(Text, Form), Int>, section: Section) -> Bool {
+  (every key, number in numbers { has_text_line(section, number, key.0, key.1) })
+    and every line in section.lines {
+      catalog.parse_entry(line) returns entry and numbers.has((entry.name, entry.form))
+    }
+}
+
 fn line_numbers_in(section: Section) -> Map<(Text, Form), Int> {
+  claim if succeeds { are_numbers_in(result, section) }
+
   var numbers = Map<(Text, Form), Int>()
   for line in section.lines {
     entry = catalog.parse_entry(line)
@@ -27,7 +45,24 @@ fn line_numbers_in(section: Section) -> Map<(Text, Form), Int> {
   numbers
 }
 
+// The line numbers are those of the language's own section, and of no other.
+spec fn MessageFile.is_placed_in(self, found: [Section]) -> Bool {
+  if found.first_where(section => section.language == @language) is some(section) {
+    are_numbers_in(@line_numbers, section) and @last_line_number == section.numbers().last()
+  } else {
+    @line_numbers.is_empty() and @last_line_number is none
+  }
+}
+
 pub fn parse(text: Str, language: Str) -> MessageFile {
+  claim if succeeds {
+    result.text == text
+      and result.language == language
+      and identical(result.texts, catalog.parse(text))
+  }
+
+  claim if succeeds { result.is_placed_in(sections.split(text)) }
+
   texts = catalog.parse(text)
   found = sections.split(text)
   section = found.first_where(section => section.language == language)
@@ -53,11 +88,25 @@ fn MessageFile.line_number(self, update: Update) -> Int? {
   @line_numbers.get((update.name, update.form))
 }
 
+// Each line is as it was, unless it's the one that an update is for.
+spec fn MessageFile.are_replaced(self, lines: [Text], updates: [Update]) -> Bool {
+  lines.size == @lines().size and every at, line in lines {
+    if updates.last_where(update => @line_number(update) == at + 1) is some(update) {
+      line.starts_with(update.line())
+    } else {
+      line == @lines()[at]
+    }
+  }
+}
+
 fn MessageFile.replaced_lines(self, updates: [Update]) -> List<Text> {
+  claim @are_replaced(result, updates)
+
   var lines = @lines()
-  for update in updates {
-    if @line_number(update) is some(number)
-        and @texts.text(@language, update.name, update.form) != update.text {
+  for at, update in updates {
+    invariant @are_replaced(lines, updates[..at])
+
+    if @line_number(update) is some(number) {
       lines[number - 1] = update.line() + carriage_return_of(lines[number - 1])
     }
   }
@@ -71,21 +120,50 @@ fn MessageFile.added_lines(self, updates: [Update]) -> List<Text> {
   ["", "[{@language}]"] + added
 }
 
-// Puts the added lines after the first `count`, and ends them as the file's first line ends.
-fn inserted(take lines: List<Text>, count: Int, added: [Text]) -> List<Text> {
+// Returns the number of the line that new ones follow.
+fn MessageFile.insertion_point(self) -> Int {
+  if @last_line_number is some(number) { return number }
+  lines = @lines()
+  if lines.last() == "" { lines.size - 1 } else { lines.size }
+}
+
+fn MessageFile.updated_lines(self, updates: [Update]) -> List<Text> {
+  // A line that no update is for stays as it is, though the last one may be given an ending.
+  claim every at, line in @lines() {
+    if not updates.any(update => @line_number(update) == at + 1) {
+      kept = result[if at < @insertion_point() { at } else { at + @added_lines(updates).size }]
+      kept == line or (at + 1 == @lines().size == @insertion_point() and kept == "{line}\r")
+    }
+  }
+
+  claim if updates.is_empty() { result == @lines() }
+
+  var lines = @replaced_lines(updates)
+  added = @added_lines(updates)
   if added.is_empty() { return lines }
 
+  point = @insertion_point()
   ending: Text = carriage_return_of(lines[0])
-  if count == lines.size {
-    lines[count - 1] += ending
+  if point == lines.size {
+    lines[point - 1] += ending
     lines.push("")
   }
 
-  lines[..count] + added.map(line => line + ending) + lines[count..]
+  lines[..point] + added.map(line => line + ending) + lines[point..]
+}
+
+fn MessageFile.differs(self, update: Update) -> Bool {
+  @texts.text(@language, update.name, update.form) != update.text
 }
 
 pub fn MessageFile.updated(self, updates: [Update]) -> Text {
-  lines = @replaced_lines(updates)
-  end_of_file = if lines.last() == "" { lines.size - 1 } else { lines.size }
-  inserted(lines, @last_line_number else end_of_file, @added_lines(updates)).join("\n")
+  claim result == @updated_lines(updates.filter(update => @differs(update))).join("\n")
+
+  // If the file has all of those texts already, it comes back byte for byte.
+  claim if updates.all(update => @texts.text(@language, update.name, update.form) == update.text) {
+    result == @text
+  }
+
+  proof parts_rejoin(@text.bytes, @lines().map(line => line.bytes), "\n")
+  @updated_lines(updates.filter(update => @differs(update))).join("\n")
 }

@@ -67,7 +67,33 @@ fn usable_text(quoted: Quoted) -> Str? {
   text
 }
 
+// Whether the update is the entry's visible text in the slot of the update's form.
+spec fn gives(entry: Entry, slots: Map<Form, Count>, update: Update) -> Bool {
+  entry.context == update.name
+    and slots.get(update.form) is some(slot)
+    and entry.texts.get(slot) is some(quoted)
+    and update.text == quoted.text.trim()
+    and catalog.is_visible(update.text)
+}
+
+spec fn fits_on_a_line(update: Update) -> Bool { not update.text.chars.any(sections.is_control) }
+
+spec fn are_all_taken(entry: Entry, slots: Map<Form, Count>, updates: [Update]) -> Bool {
+  every form, slot in slots {
+    if entry.texts.get(slot) is some(quoted) and catalog.is_visible(quoted.text.trim()) {
+      any update in updates { update.form == form and gives(entry, slots, update) }
+    }
+  }
+}
+
 fn updates_from(entry: Entry, name: Str, slots: Map<Form, Count>) -> List<Update> {
+  proved require entry.context == name
+  claim if succeeds {
+    every update in result { gives(entry, slots, update) and fits_on_a_line(update) }
+  }
+
+  claim if succeeds { are_all_taken(entry, slots, result) }
+
   var updates = List<Update>()
   for form in Form.all {
     if slots.get(form) is some(slot) and usable_text(entry.texts[slot]) is some(text) {
@@ -84,10 +110,34 @@ fn name_among(entry: Entry, names: Set<Text>) -> Str? {
   if names.has(name) { name } else { none }
 }
 
+spec fn is_wanted(entry: Entry, names: Set<Text>) -> Bool {
+  not entry.is_fuzzy and entry.context is some(name) and names.has(name)
+}
+
+// The updates are the visible texts of the wanted entries, each under the form of its own slot.
+pub spec fn are_taken_from(
+  updates: [Update],
+  entries: [Entry],
+  names: Set<Text>,
+  slots: Map<Form, Count>,
+) -> Bool {
+  (every update in updates {
+    fits_on_a_line(update)
+      and any entry in entries { is_wanted(entry, names) and gives(entry, slots, update) }
+  })
+    and every entry in entries {
+      if is_wanted(entry, names) { are_all_taken(entry, slots, updates) }
+    }
+}
+
 // Returns the texts to import, in the order of the entries and then of the forms.
 pub fn Delivery.updates(self, names: Set<Text>, slots: Map<Form, Count>) -> List<Update> {
+  claim if succeeds { are_taken_from(result, @entries, names, slots) }
+
   var updates = List<Update>(), seen = Set<Text>()
-  for entry in @entries {
+  for at, entry in @entries {
+    invariant are_taken_from(updates, @entries[..at], names, slots)
+
     name = name_among(entry, names) else continue
     if seen.has(name) {
       fail mistake_in(entry, "there's already an entry for {name}")

@@ -40,7 +40,7 @@ spec fn used_numbers(lines: [Str]) -> [Int] {
   if last.trim().is_blank() or last.trim().starts_with("#") { above } else { above + [lines.size] }
 }
 
-spec fn Section.numbers(self) -> [Int] { [@line_number] + @lines.map(line => line.number) }
+pub spec fn Section.numbers(self) -> [Int] { [@line_number] + @lines.map(line => line.number) }
 
 // The heading and the lines are what the file has at their numbers, and no line is a heading.
 spec fn Section.is_copied_from(self, lines: [Str]) -> Bool {
