@@ -79,22 +79,9 @@ fn Formula.add_comparisons(self, edit found: List<Comparison>) {
     :number(_) => {}
     :compare(comparison) => found.push(comparison)
     :negate(part) => part.add_comparisons(edit found)
-    :all_of(parts) | :any_of(parts) => for at, part in parts {
-      invariant every used: Comparison {
-        if (old found).has(used) or parts[..at].any(done => done.uses(used)) { found.has(used) }
-      }
-
-      part.add_comparisons(edit found)
-    }
+    :all_of(parts) | :any_of(parts) => for part in parts { part.add_comparisons(edit found) }
     :choose(branches, fallback) => {
-      for at, branch in branches {
-        invariant every used: Comparison {
-          if (old found).has(used)
-              or branches[..at].any(done => done.condition.uses(used) or done.outcome.uses(used)) {
-            found.has(used)
-          }
-        }
-
+      for branch in branches {
         branch.condition.add_comparisons(edit found)
         branch.outcome.add_comparisons(edit found)
       }

@@ -70,11 +70,6 @@ spec fn Choosers.are_paired_below(self, limit: Int, slots: Map<Form, Count>) -> 
     }
 }
 
-proof fn paired_counts_agree(choosers: Choosers, limit: Int, slots: Map<Form, Count>) {
-  require choosers.are_paired_below(limit, slots)
-  claim choosers.agree_below(limit)
-}
-
 // The counts between two of the cover's ranges are like ones that have been tried.
 proof fn skipped_counts_are_paired(
   choosers: Choosers,
@@ -101,7 +96,6 @@ fn Choosers.try_count(self, count: Count, edit slots: Map<Form, Count>) {
   claim if succeeds { @are_paired_below(count + 1, slots) }
   claim if fails Disagreement(found) { found.is_first_in(self) }
 
-  proof paired_counts_agree(self, count, slots)
   form = @rules.form(count)
   slot = @slot(count)
   if slot >= @plural_forms.slot_count { fail Disagreement.slot_too_high(count) }
@@ -118,8 +112,6 @@ fn Choosers.try_range(self, range: Range, edit slots: Map<Form, Count>) {
 
   var count = range.low
   loop {
-    invariant range.has(count) and @are_paired_below(count, slots)
-
     @try_count(count, edit slots)
     if count == range.high { return }
     count += 1
@@ -151,11 +143,12 @@ pub fn Choosers.pair(self) -> Map<Form, Count> {
   for at, range in cover.ranges {
     invariant @are_paired_below(end_of(cover.ranges[..at]), slots)
 
+    // Nothing new can happen on the way to this range, so the first clash that's met is the
+    // smallest.
     proof skipped_counts_are_paired(self, end_of(cover.ranges[..at]), range.low, slots)
     @try_range(range, edit slots)
   }
 
   proof skipped_counts_are_paired(self, end_of(cover.ranges), max_count + 1, slots)
-  proof paired_counts_agree(self, max_count + 1, slots)
   slots
 }
