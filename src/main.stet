@@ -3,7 +3,7 @@ import cli
 import io
 import system
 import ./catalog { Catalog }
-import ./forms { Count, Form }
+import ./forms { Count, Form, max_count }
 import ./legacy { Legacy }
 import ./message_file { MessageFile }
 import ./old_choice
@@ -272,7 +272,12 @@ fn pair_slots(language: Str, rules: Table, delivery: Delivery, po: cli.File) -> 
     }
   }
 
+  claim if succeeds {
+    Choosers { rules, plural_forms: delivery.plural_forms }.agree_below(max_count + 1)
+  }
+
   claim if fails { fails Failure { problem: :bad_input, .. } }
+  claim if fails { Choosers.pair failed or patterns.period_of failed }
 
   choosers = Choosers { rules, plural_forms: delivery.plural_forms }
   {

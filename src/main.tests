@@ -1,6 +1,5 @@
 // These tests run the real main, and the real C module, on a simulated machine.
 import server/scenarios { CommandResult, run_command, write_file }
-import ./forms { Count, max_count }
 import ./model { Message, ModelGame, ModelLanguage, refusal }
 
 const example_rules: [u8] = embed "../example/rules.txt"

@@ -76,7 +76,9 @@ spec fn gives(entry: Entry, slots: Map<Form, Count>, update: Update) -> Bool {
     and catalog.is_visible(update.text)
 }
 
-spec fn fits_on_a_line(update: Update) -> Bool { not update.text.chars.any(sections.is_control) }
+spec fn fits_on_a_line(update: Update) -> Bool {
+  not update.text.has('\n') and not update.text.chars.any(sections.is_control)
+}
 
 spec fn are_all_taken(entry: Entry, slots: Map<Form, Count>, updates: [Update]) -> Bool {
   every form, slot in slots {
