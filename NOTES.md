@@ -21,7 +21,8 @@
 ## Other rules
 - A change is a pair of an old form and a new one, and is listed once however many counts cause it.
 - Every language has to translate every message that any language mentions, even with a blank text.
-- No form or language stands in for a missing one. If one of its counts lacks text, `say` prints none.
+- No form or language stands in for a missing one. If one of its counts lacks text, `say` prints
+  none.
 - A text is missing if it has only spaces, format characters and other invisible ones, such as the
   blank Braille pattern or the placeholder for a pasted picture. ASCII spaces around it are dropped.
 - Text for a form that no count selects is ignored.
@@ -47,5 +48,5 @@
 - An entry with no msgctxt is skipped with a warning that gives its msgid. An entry for a message
   that isn't ours is warned of even if it's fuzzy, and may be repeated. A msgid is never compared
   with the source text. A plain `msgstr` counts as one text.
-- A replaced line keeps its line ending. New lines end as the file's first line does, and a last line
-  with no ending gets one if new lines follow it. A new section always gets its own blank line.
+- A replaced line keeps its line ending. New lines end as the file's first line does, and a last
+  line with no ending gets one if new lines follow it. A new section always gets its own blank line.

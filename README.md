@@ -3,7 +3,8 @@
 A game has to say "1 coin" and "22 coins" in languages with up to six plural forms. Its old C
 module, in legacy/, hard-codes the choice of form and fills in the message. This command keeps the
 C filling, takes the choice from a rule file, and tells you what the switch changes and which
-translations are missing, for every count from 0 to 9,223,372,036,854,775,807.
+translations are missing, for every count from 0 to 9,223,372,036,854,775,807. It also sends texts
+to translators as PO files, and takes them back.
 
 ## Running it
 Building needs a C compiler. Keep the folder plurals.foreign beside the program.
@@ -32,8 +33,8 @@ Building needs a C compiler. Keep the folder plurals.foreign beside the program.
       missing text: coins.two, first needed at 2
     3 of 5 languages ready
 
-It exits with 0 if all is well, 1 if a language isn't ready or `say` lacks a text, 2 for bad input,
-and 3 if output was lost.
+It exits with 0 if all is well, 1 if a language isn't ready or `say` or `export` lacks a text, 2 for
+bad input, and 3 if output was lost.
 
 ## The files
 Both are UTF-8, with a heading for each language. A line that starts with `#` is a comment.
@@ -55,6 +56,41 @@ as `0, 5..9` by `=` or `!=`, or with one number by `<`, `<=`, `>` or `>=`. Join 
 
 In a message, `%d` is the count and `%%` is a percent sign. Anything else is copied as it is.
 
+## Working with translators
+    $ tmp/plurals export example/rules.txt example/messages.txt en sl > tmp/sl.po
+    $ tail -n 11 tmp/sl.po
+    #. [0] one: 1, 101, 201
+    #. [1] two: 2, 102, 202
+    #. [2] few: 3, 4, 103
+    #. [3] other: 0, 5, 6
+    msgctxt "coins"
+    msgid "%d coin"
+    msgid_plural "%d coins"
+    msgstr[0] "%d kovanec"
+    msgstr[1] ""
+    msgstr[2] "%d kovanci"
+    msgstr[3] "%d kovancev"
+    $ tmp/plurals import example/rules.txt example/messages.txt sl tmp/sl.po > tmp/messages.txt
+
+Neither command changes a file, and a refusal prints nothing on standard output. **Send `import`'s
+output to a new file.** If you redirect it to the message file, the shell empties that first.
+
+`export` gives each form that some count selects a numbered slot, and shows its three smallest
+counts. Each entry has the source language's texts for 1 and 2, so those can't be missing. Both
+languages need rules.
+
+`import` prints the message file with the translator's texts put in. A text that differs replaces
+its line, and new ones follow the section's last text line. Every other line stays as it is.
+- Slots are matched to forms by the counts that they serve, so a tool may reword Plural-Forms and
+  reorder them. It may compare `n` or `n % NUMBER` with a number, and use `!`, `&&`, `||`, `?:` and
+  parentheses. If two counts share a slot but not a form, or a form but not a slot, the file is
+  refused with "disagrees with the rules, first at N".
+- Fuzzy and obsolete entries are skipped, and so are blank or invisible texts. An entry whose
+  msgctxt isn't one of your messages is skipped with a warning.
+- It also refuses bad syntax, a missing or wrong Language, a missing Plural-Forms, a slot of
+  nplurals or more, a second entry for a message, an entry without nplurals texts, and a text with a
+  line break or another control character but a tab. Each refusal names the PO file and the line.
+
 ## Choices to know about
 These are settled, and are meant to stay as they are.
 - A changed choice, or a rule that's never selected, is reported but doesn't hold back a launch. A
@@ -73,10 +109,11 @@ with a period, the least common multiple of all the divisors. So `check` tries o
 and one from each threshold, as far as the next. So the time grows with the period, with the number
 of far thresholds, and with the length of the rules. With a few short rules, a period of a million
 is instant, a billion takes about 15 seconds, and a trillion takes hours. `check` warns before it
-starts on a slow language.
+starts on a slow language. `export` does the same with the language's rules alone, and `import` with
+the rules and the PO file's Plural-Forms.
 
 ## What's proved
-These hold for every count and every pair of files that the command accepts, in runs that finish.
+These hold for every count and all files that the command accepts, in runs that finish.
 
 **Choosing a form**
 - A count selects exactly one form, that of the first rule that matches.
@@ -114,6 +151,25 @@ These hold for every count and every pair of files that the command accepts, in 
   none.
 - It never lacks a text for any message of a language that `check` calls ready.
 
+**Exporting**
+- The slots are just the forms that some count selects, in order.
+- The formula that's made for Plural-Forms gives every count its form's slot. Wording that formula,
+  and laying out the file, are only tested.
+
+**Importing**
+- If a PO file is accepted, its formula and the language's rules agree on every count: two counts
+  share a slot just when they share a form, and every slot is below nplurals.
+- A formula that has been read is only refused for a period that's too long, or at the smallest
+  count that clashes or gets too high a slot. The refusal's words are only tested.
+- The texts that are taken are just the visible ones in entries for your messages that aren't fuzzy.
+  Each goes to the form that its slot serves, and has no line break.
+- A line of the message file is kept, in order, unless it's in the language's own section and a
+  different text was taken for its message and form. The last line may be given a line ending.
+- If the message file already has every text that's taken, it comes back byte for byte.
+
+Both commands exit with 0 just when they've printed their file, and print nothing else on standard
+output.
+
 ## Where the proofs stop
 All of this is only tested, unless it says that it's checked.
 - **The C code.** That it repeats as it declares is checked on 17,000 counts for each language at
@@ -127,9 +183,16 @@ All of this is only tested, unless it says that it's checked.
 - **The report's words.** What the summary and the range's line say, the rest of each finding's
   line, the order of the findings, that each is listed once, and that N and P come from no more
   thresholds and divisors than the two versions declare.
-- **The warning.** It's proved to come just when the work is above its limit, but counting that work
-  is only tested.
+- **The warning.** In `check`, it's proved to come just when the work is above its limit, but
+  counting that work is only tested. So is the warning in `export` and `import`.
+- **The text of a PO file.** Writing and reading its strings, flags, header and formula, what that
+  formula's operators mean, and each slot's three smallest counts. So it's only tested that an
+  untouched export gives back the message file. Where GNU gettext is installed, a script also sends
+  an export through its tools.
+- **An import's new lines.** That they're all added, in the right place, and read back as the texts
+  that were taken. Generated message files are updated and read again.
 
 Generated games, with up to four languages and three messages, are run through the whole command.
 All that `check` and `say` print, and their exit codes, are compared with a model that tries each
-count in turn (src/model.tests). The scripts in test/ run the built program, on large input too.
+count in turn (src/model.tests). So are the entries that `export` prints, and each export is
+imported again. The scripts in test/ run the built program, on large input too.
