@@ -80,12 +80,15 @@ spec fn fits_on_a_line(update: Update) -> Bool {
   not update.text.has('\n') and not update.text.chars.any(sections.is_control)
 }
 
+spec fn is_taken(entry: Entry, slots: Map<Form, Count>, form: Form, updates: [Update]) -> Bool {
+  slot = slots.get(form) else return true
+  quoted = entry.texts.get(slot) else return true
+  not catalog.is_visible(quoted.text.trim())
+    or any update in updates { update.form == form and gives(entry, slots, update) }
+}
+
 spec fn are_all_taken(entry: Entry, slots: Map<Form, Count>, updates: [Update]) -> Bool {
-  every form, slot in slots {
-    if entry.texts.get(slot) is some(quoted) and catalog.is_visible(quoted.text.trim()) {
-      any update in updates { update.form == form and gives(entry, slots, update) }
-    }
-  }
+  every form in Form.all { is_taken(entry, slots, form, updates) }
 }
 
 fn updates_from(entry: Entry, name: Str, slots: Map<Form, Count>) -> List<Update> {
@@ -97,7 +100,10 @@ fn updates_from(entry: Entry, name: Str, slots: Map<Form, Count>) -> List<Update
   claim if succeeds { are_all_taken(entry, slots, result) }
 
   var updates = List<Update>()
-  for form in Form.all {
+  for at, form in Form.all {
+    // Without this, the proof needs a long search.
+    invariant every done in Form.all[..at] { is_taken(entry, slots, done, updates) }
+
     if slots.get(form) is some(slot) and usable_text(entry.texts[slot]) is some(text) {
       updates.push(Update { name, form, text })
     }
