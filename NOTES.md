@@ -1,8 +1,10 @@
 # Notes
 
 ## Open questions
-- Is a line break at either end of a PO text a space to drop, or a line break to refuse? Here it's
-  refused, unless the whole text is blank. A carriage return or a form feed there is dropped.
+- Should `import` copy a text that's the same as the one the language borrows? Here it doesn't, by
+  rule 9. So a translator can't pin a text against later changes to the base, except by hand. And
+  if the base's text changes between an export and its import, the old one becomes the language's
+  own, since it can't be told from a translator's choice.
 
 ## Rules that must always hold
 1. Every count selects exactly one form.
@@ -15,19 +17,27 @@
 6. Messages are filled in just as the old module fills them.
 7. However large the count, an exported or accepted PO file and our rules agree on which text it
    gets, so no translation lands on the wrong form.
-8. An import never loses a text that it doesn't replace, or touches another language.
+8. An import never loses a text that it doesn't replace, or touches another language's section,
+   not even its base's.
 9. Importing an untouched export gives back the message file exactly.
+10. A language's own visible text always wins, and nothing is ever borrowed but from its base's own
+    section, for the same message and form.
+11. A language that isn't regional borrows nothing: its texts and verdict come from its own section.
 
 ## Other rules
 - A change is a pair of an old form and a new one, and is listed once however many counts cause it.
 - Every language has to translate every message that any language mentions, even with a blank text.
-- No form or language stands in for a missing one. If one of its counts lacks text, `say` prints
-  none.
+- No form stands in for a missing one, and no language but a regional one's base. If one of its
+  counts lacks text, `say` prints none.
+- A base lends nothing that it borrows itself, so `en-GB-US` gets no text from `en`.
+- The "borrowed" line counts each message and form once, and its number has no separators. A
+  language with no rules doesn't get that line, as no count needs its texts.
 - A text is missing if it has only spaces, format characters and other invisible ones, such as the
   blank Braille pattern or the placeholder for a pasted picture. ASCII spaces around it are dropped.
 - Text for a form that no count selects is ignored.
-- A language with messages but no rules isn't ready.
-- Language codes are compared exactly, so `pt-BR` isn't `pt`, and `PL` is new to the old module.
+- A language with messages but no rules isn't ready, even if it's only there to be a base.
+- Language codes are compared exactly, so `pt-BR` doesn't borrow from `PT`, and both `PL` and
+  `en-GB` are new to the old module.
 - A rule or message file is refused at its first mistake. That includes a second section for a
   language, a second text for a form, a control character other than a tab, and a message file with
   no messages. A carriage return or form feed at either end of a line is dropped, like a space. Any

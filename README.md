@@ -102,6 +102,8 @@ These are settled, and are meant to stay as they are.
   thousand.
 - A divisor above a billion is allowed. You get a warning, and the command carries on, though
   `n % 1000000000000` takes hours and a longer period may never finish.
+- A line break at either end of a PO text is refused, just like one in the middle, and isn't dropped
+  as a space, a carriage return or a form feed there is. A text that's all blank is still skipped.
 
 ## How a few counts cover them all
 Both versions only compare the count with thresholds and take its remainders. The remainders repeat
