@@ -2,6 +2,7 @@
 // as in `coins.few = %d monety`.
 import unicode
 import ./forms { Form }
+import ./regions
 import ./sections { Line, Mistake, Section }
 
 // One language's texts, by the message's name and then by form.
@@ -40,7 +41,7 @@ spec fn Catalog.given(self, language: Str, name: Str, form: Form) -> Text? {
 }
 
 // Returns none if the text is missing, or if a player would see nothing of it.
-pub fn Catalog.text(self, language: Str, name: Str, form: Form) -> Str? {
+fn Catalog.own_text(self, language: Str, name: Str, form: Form) -> Str? {
   claim if result is some(found) { is_visible(found) and @given(language, name, form) == found }
   claim if @given(language, name, form) is some(given) and is_visible(given) { result == given }
 
@@ -48,6 +49,11 @@ pub fn Catalog.text(self, language: Str, name: Str, form: Form) -> Str? {
   by_form = try translation.texts.get(name)
   text = try by_form.get(form)
   if is_visible(text) { text } else { none }
+}
+
+// Returns the text that a player sees. A regional language borrows what it lacks from its base.
+pub fn Catalog.text(self, language: Str, name: Str, form: Form) -> Str? {
+  @own_text(language, name, form) else @own_text(try regions.base_of(language), name, form)
 }
 
 // One line of a section.
@@ -121,8 +127,8 @@ spec fn file_gives(found: [Section], language: Str, name: Str, form: Form, text:
   }
 }
 
-// The languages and names are those in the sections. A text is found if, and only if, it's visible
-// and its own language's section gives it for that message and form.
+// The languages and names are those in the sections. A language has a text of its own if, and only
+// if, it's visible and the language's section gives it for that message and form.
 spec fn Catalog.is_read_from(self, found: [Section]) -> Bool {
   @languages() == found.map(section => section.language)
     and (every name: Text {
@@ -132,7 +138,7 @@ spec fn Catalog.is_read_from(self, found: [Section]) -> Bool {
       every name: Text {
         every form: Form {
           every text: Text {
-            (@text(language, name, form) == text)
+            (@own_text(language, name, form) == text)
               == (is_visible(text) and file_gives(found, language, name, form, text))
           }
         }

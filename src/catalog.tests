@@ -38,6 +38,20 @@ test "every character of Unicode is judged by its category, apart from the known
   }
 }
 
+test "a regional language borrows just the texts that it lacks" {
+  own = each("", "[en-GB]", "[en-GB]\na.one =", "[en-GB]\na.one = \u{200b}", "[en-GB]\na.two = c")
+  expect parse("[en]\na.one = color\n{own}").text("en-GB", "a", :one) == "color"
+  expect parse("[en-GB]\na.one = colour\n[en]\na.one = color").text("en-GB", "a", :one) == "colour"
+}
+
+test "nothing is borrowed but the base's own visible text for that message and form" {
+  catalog =
+    parse("[en]\na.one = a\n[en-GB]\na.two = b\nb.one = c\na.few = \u{a0}\n[en-US]\na.many = d")
+  expect catalog.text("en-GB-US", "a", :two) == "b"
+  expect catalog.text("en-GB-US", "a", each(Form.one, :few, :many)) is none
+  expect catalog.text(each("en", "en_GB", "en-gb", "EN-GB"), "a", :two) is none
+}
+
 test "a line that can't be read is refused" {
   line = each("coins.one", "coins = a", ".one = a", "my coins.one = a", "coins.several = a")
   expect parse("[en]\n{line}") fails Mistake { line_number: 2, .. }
@@ -60,10 +74,12 @@ test "the first mistake is the one that's reported" {
 test "a file with no messages is refused" { expect parse(each("", "[en]")) fails Mistake { .. } }
 
 // Few of each, so that lines often name the same thing. Some differ only by case or by a suffix.
-table Code | text: Str {
-  pt       | "pt"
-  brazil   | "pt-BR"
-  upper    | "PT"
+table Code | text: Str   | base: Str? {
+  pt       | "pt"        | none
+  brazil   | "pt-BR"     | "pt"
+  upper    | "PT"        | none
+  lower    | "pt-br"     | none
+  nested   | "pt-BR_076" | "pt-BR"
 }
 
 table Name | text: Str {
@@ -95,7 +111,7 @@ fn ModelLine.written(self) -> Text {
   "{space}{@name.text}.{@form.name}{space}={space}{@wording.text}{space}\n"
 }
 
-test "a file gives just the texts that are written in it" (lines: List<ModelLine>) {
+test "a language has just the texts that are written for it or its base" (lines: List<ModelLine>) {
   var file = ""
   for code in Code.all {
     file += "[{code.text}]\n# coins.one = a comment\n"
@@ -113,11 +129,10 @@ test "a file gives just the texts that are written in it" (lines: List<ModelLine
   for code in Code.all {
     for name in Name.all {
       for form in Form.all {
-        shown = lines.first_where(line => {
-          line.code == code and line.name == name and line.form == form and line.wording.shows
-        })
-
-        expect catalog.text(code.text, name.text, form) == shown.map(line => line.wording.text)
+        shown = lines.filter(line => line.name == name and line.form == form and line.wording.shows)
+        own = shown.first_where(line => line.code == code)?.wording.text
+        lent = shown.first_where(line => code.base == line.code.text)?.wording.text
+        expect catalog.text(code.text, name.text, form) == (own else lent)
       }
     }
   }

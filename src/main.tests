@@ -540,3 +540,44 @@ test "after an import, each count says the text that the PO file gives it" (
       }
   })
 }
+
+const british = "[en-GB]\none: n = 1\nother: otherwise\n"
+
+test "say borrows a text that a regional language leaves blank" with scenarios {
+  messages = """
+    [en]
+    rank.one = Armor of the first rank
+    rank.other = Rank %d
+
+    [en-GB]
+    rank.one = Armour of the first rank
+    rank.other =
+    """
+
+  stdout = "Armour of the first rank\nRank 2\n"
+  expect_outcome("say rules messages en-GB rank 1 2", british, messages, CommandResult { stdout })
+}
+
+test "a regional language needs no section, and its own rules choose the form" with scenarios {
+  base_rules = each("[pt]\none: n = 0..1\nother: otherwise\n\n", "")
+  expect_outcome(
+    "say rules messages pt-PT coins 0 1 2",
+    base_rules + "[pt-PT]\none: n = 1\nother: otherwise\n",
+    "[pt]\ncoins.one = %d moeda\ncoins.other = %d moedas\n",
+    CommandResult { stdout: "0 moedas\n1 moeda\n2 moedas\n" },
+  )
+}
+
+test "a regional language doesn't borrow its base's rules" with scenarios {
+  command = each("say rules messages en-GB coins 1", "export rules messages en en-GB")
+  expect_outcome(command, "", english_coins, refusal(2, "there are no rules for en-GB"))
+}
+
+test "say doesn't borrow from a sibling, or from a shorter code than the base" with scenarios {
+  expect_outcome(
+    "say rules messages zh-Hant-HK coins 5",
+    "[zh]\nother: otherwise\n\n[zh-Hant-HK]\nother: otherwise\n",
+    "[zh]\ncoins.other = %d 枚金币\n\n[zh-Hant]\ncoins.other =\n\n[zh-Hant-TW]\ncoins.other = %d 枚金幣\n",
+    refusal(1, "zh-Hant-HK has no text for coins.other, which 5 selects"),
+  )
+}
