@@ -56,6 +56,10 @@ pub fn Catalog.text(self, language: Str, name: Str, form: Form) -> Str? {
   @own_text(language, name, form) else @own_text(try regions.base_of(language), name, form)
 }
 
+pub fn Catalog.is_borrowed(self, language: Str, name: Str, form: Form) -> Bool {
+  @own_text(language, name, form) is none and @text(language, name, form) is not none
+}
+
 // One line of a section.
 pub data Entry { name: Str, form: Form, text: Str }
 

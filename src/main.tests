@@ -581,3 +581,87 @@ test "say doesn't borrow from a sibling, or from a shorter code than the base" w
     refusal(1, "zh-Hant-HK has no text for coins.other, which 5 selects"),
   )
 }
+
+test "check counts just the borrowed texts that some count needs" with scenarios {
+  messages = """
+    [en]
+    coins.one = %d coin
+    coins.few = a few coins
+    coins.other = %d coins
+    colors.one = %d color
+    colors.other = %d colors
+
+    [en-GB]
+    colors.one = %d colour
+    colors.other = %d colours
+    """
+
+  stdout = """
+    en: ready
+      counts 0 to 2 cover every case (period 1)
+    en-GB: ready
+      counts 0 to 2 cover every case (period 1)
+      new: the old module doesn't know en-GB
+      borrowed: 2 texts from en
+    2 of 2 languages ready
+
+    """
+
+  expect_outcome("check rules messages", british, messages, CommandResult { stdout })
+}
+
+test "check's borrowed line comes last, and only for a regional language with rules"
+    with scenarios {
+  rules = """
+    [es]
+    one: n = 1
+    other: otherwise
+
+    [es_419]
+    one: n = 1
+    many: n % 1000000 = 0 and n != 0
+    other: otherwise
+
+    [es-mx]
+    one: n = 1
+    other: otherwise
+    """
+
+  messages = """
+    [es]
+    coins.one = %d moneda
+    coins.other = %d monedas
+
+    [es_419]
+    coins.one = %d ficha
+
+    [es-AR]
+    coins.one = %d peso
+    """
+
+  stdout = """
+    es: ready
+      counts 0 to 2 cover every case (period 1)
+      new: the old module doesn't know es
+    es_419: not ready
+      counts 0 to 1000001 cover every case (period 1000000)
+      new: the old module doesn't know es_419
+      missing text: coins.many, first needed at 1000000
+      borrowed: 1 text from es
+    es-mx: not ready
+      counts 0 to 2 cover every case (period 1)
+      new: the old module doesn't know es-mx
+      missing text: coins.one, first needed at 1
+      missing text: coins.other, first needed at 0
+    es-AR: not ready
+      no rules
+    1 of 4 languages ready
+
+    """
+
+  with_example(() => {
+    write_file("rules", rules)
+    write_file("messages", messages)
+    expect run_command("check rules messages") == CommandResult { exit_code: 1, stdout }
+  })
+}

@@ -1,7 +1,7 @@
 // Words the verdict on each language. Counts have no separators, so they can be passed to `say`.
 import ./catalog { Catalog }
 import ./forms { Count }
-import ./review { Change, Gap, Review }
+import ./review { Change, Gap, Loan, Review }
 import ./survey { Survey }
 import ./tables { Rule, Table }
 
@@ -34,6 +34,11 @@ fn gap_line(gap: Gap) -> Text {
   "  missing text: {gap.name}.{gap.form.name}, first needed at {gap.count}\n"
 }
 
+fn loan_line(loan: Loan) -> Text {
+  noun = if loan.text_count == 1 { "text" } else { "texts" }
+  "  borrowed: {loan.text_count} {noun} from {loan.base}\n"
+}
+
 fn add_each<T>(edit text: Text, items: [T], word: fn(T) -> Text) {
   claim text.bytes == (old text).bytes + items.flat_map(item => word(item).bytes)
 
@@ -50,6 +55,7 @@ fn details_of(language: Str, survey: Survey, findings: Review) -> Text {
         at => unselected_line(survey.versions.after.rules, at).bytes
       )
       + findings.gaps.flat_map(gap => gap_line(gap).bytes)
+      + (if findings.loan is some(loan) { loan_line(loan).bytes } else { [] })
 
   var details = range_line(survey)
   if survey.versions.before is none { details += new_line(language) }
@@ -60,6 +66,7 @@ fn details_of(language: Str, survey: Survey, findings: Review) -> Text {
     at => unselected_line(survey.versions.after.rules, at),
   )
   add_each(edit details, findings.gaps, gap => gap_line(gap))
+  if findings.loan is some(loan) { details += loan_line(loan) }
   details
 }
 

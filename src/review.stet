@@ -1,6 +1,7 @@
 // What stands between one language and the launch.
 import ./catalog { Catalog }
 import ./forms { Count, Form }
+import ./regions
 import ./survey { Survey, Versions }
 import ./tables { Table }
 
@@ -8,10 +9,14 @@ import ./tables { Table }
 pub data Change { was: Form, now: Form, count: Count }
 pub data Gap { name: Text, form: Form, count: Count }
 
+// The texts that a regional language borrows, and that some count needs.
+pub data Loan { base: Text, text_count: Int }
+
 pub type Review {
   pub readonly changes: List<Change>,
   pub readonly unselected_rules: List<Size>,  // positions in the table
   pub readonly gaps: List<Gap>,
+  pub readonly loan: Loan?,
 }
 
 pub fn Review.is_ready(self) -> Bool { @gaps.is_empty() }
@@ -116,6 +121,14 @@ fn find_gaps(survey: Survey, texts: Catalog, language: Str) -> List<Gap> {
   Form.all.flat_map(form => gaps_in(form, survey, texts, language))
 }
 
+fn find_loan(survey: Survey, texts: Catalog, language: Str) -> Loan? {
+  base = try regions.base_of(language)
+  text_count = Form.all
+    .filter(form => survey.first_with(form) is not none)
+    .sum(form => texts.names.count(name => texts.is_borrowed(language, name, form)))
+  if text_count > 0 { Loan { base, text_count } } else { none }
+}
+
 pub fn Review.of(survey: Survey, texts: Catalog, language: Str) -> Review {
   claim result.changes == find_changes(survey), result.gaps == find_gaps(survey, texts, language)
   claim every position: Size {
@@ -135,5 +148,10 @@ pub fn Review.of(survey: Survey, texts: Catalog, language: Str) -> Review {
 
   gaps = find_gaps(survey, texts, language)
   prove if not gaps.is_empty() { gaps[0].is_true_of(survey.versions.after, texts, language) }
-  Review { changes: find_changes(survey), unselected_rules: find_unselected_rules(survey), gaps }
+  Review {
+    changes: find_changes(survey),
+    unselected_rules: find_unselected_rules(survey),
+    gaps,
+    loan: find_loan(survey, texts, language),
+  }
 }

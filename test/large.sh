@@ -36,6 +36,13 @@ test "$(grep -c 'missing text' out)" = 1
 
 test "$("$PROGRAM" say rules messages en message50000 $(seq 20000) | tail -n 1)" = '20000 things'
 
+printf '[ru-KZ]\none: n = 1\nother: otherwise\n' > rules
+code=0
+"$PROGRAM" check rules messages > out || code=$?
+test "$code" = 1
+expect_line out '  missing text: message50000.other, first needed at 0'
+expect_line out '  borrowed: 99999 texts from ru'
+
 # The period is short enough by itself, but it's tried again after each far threshold.
 cat > rules <<END
 [ja]
