@@ -665,3 +665,99 @@ test "check's borrowed line comes last, and only for a regional language with ru
     expect run_command("check rules messages") == CommandResult { exit_code: 1, stdout }
   })
 }
+
+test "export shows borrowed texts, in the slots and for the source" with scenarios {
+  messages = """
+    [en]
+    coins.one = %d coin
+    coins.other = %d coins
+    taxis.one = %d taxi
+    taxis.other = %d taxis
+    lives.one = %d life
+    lives.other = %d lives
+
+    [zh]
+    coins.other = %d 枚金币
+    taxis.other = %d 辆出租车
+
+    [zh-SG]
+    taxis.other = %d 辆德士
+    """
+
+  stdout = """
+    msgid ""
+    msgstr ""
+    "Language: zh-SG\\n"
+    "MIME-Version: 1.0\\n"
+    "Content-Type: text/plain; charset=UTF-8\\n"
+    "Content-Transfer-Encoding: 8bit\\n"
+    "Plural-Forms: nplurals=1; plural=0;\\n"
+
+    #. [0] other: 0, 1, 2
+    msgctxt "coins"
+    msgid "%d coin"
+    msgid_plural "%d coins"
+    msgstr[0] "%d 枚金币"
+
+    #. [0] other: 0, 1, 2
+    msgctxt "taxis"
+    msgid "%d taxi"
+    msgid_plural "%d taxis"
+    msgstr[0] "%d 辆德士"
+
+    #. [0] other: 0, 1, 2
+    msgctxt "lives"
+    msgid "%d life"
+    msgid_plural "%d lives"
+    msgstr[0] ""
+
+    """
+
+  rules = british + "[zh-SG]\nother: otherwise\n"
+  expect_outcome("export rules messages en-GB zh-SG", rules, messages, CommandResult { stdout })
+}
+
+test "import puts a regional language's texts into a section of its own" with scenarios {
+  messages = """
+    [en]
+    colors.one = %d color
+    colors.other = %d colors
+    coins.one = %d coin
+    coins.other = %d coins
+
+    """
+
+  po = """
+    msgid ""
+    msgstr ""
+    "Language: en_GB\\n"
+    "Content-Type: text/plain; charset=UTF-8\\n"
+    "Plural-Forms: nplurals=2; plural=(n != 1);\\n"
+
+    msgctxt "colors"
+    msgid "%d color"
+    msgid_plural "%d colors"
+    msgstr[0] "%d colour"
+    msgstr[1] "%d colours"
+    """
+
+  stdout = "{messages}\n[en-GB]\ncolors.one = %d colour\ncolors.other = %d colours\n"
+  expect_import("en-GB", "one: n = 1\nother: otherwise", messages, po, CommandResult { stdout })
+}
+
+test "import doesn't copy a borrowed text, but replaces an own one even with the base's"
+    with scenarios {
+  (before, after) = each(
+    ("", "\n[en-GB]\ncoins.other = %d pence\n"),
+    ("[en-GB]\ncoins.one =\n", "[en-GB]\ncoins.one =\ncoins.other = %d pence\n"),
+    ("[en-GB]\ncoins.other =\n", "[en-GB]\ncoins.other = %d pence\n"),
+    ("[en-GB]\ncoins.one = a penny\n", "[en-GB]\ncoins.one = %d coin\ncoins.other = %d pence\n"),
+  )
+  expect_import(
+    "en-GB",
+    "one: n = 1\nother: otherwise",
+    english_coins + before,
+    coins_po("en-GB", "n != 1", ["%d coin", "%d pence"]),
+    CommandResult { stdout: english_coins + after },
+  )
+}

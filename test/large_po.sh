@@ -11,6 +11,10 @@ cat > rules <<END
 one: n = 1
 other: otherwise
 
+[en-GB]
+one: n = 1
+other: otherwise
+
 [ru]
 few: n = $(seq -s , 1000000000 1000000000 10000000000)
 many: n % 1000000 = 0
@@ -37,3 +41,12 @@ cmp messages out
 sed '/^\[ru]/,$ s/things/stuff/' messages > stale
 "$PROGRAM" import rules stale ru ru.po > out 2> err
 cmp messages out
+
+# Every text is borrowed, so the untouched export adds nothing. An edited one adds a section.
+"$PROGRAM" export rules source en-GB en-GB > en-GB.po
+"$PROGRAM" import rules source en-GB en-GB.po > out
+cmp source out
+
+sed s/things/stuff/ en-GB.po > edited.po
+"$PROGRAM" import rules source en-GB edited.po > out
+{ cat source; echo; section en-GB one other | sed s/things/stuff/; } | cmp - out
