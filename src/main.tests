@@ -145,13 +145,15 @@ test "check agrees with trying every count" (language: ModelLanguage) with scena
 
 test "check agrees with the model on several languages and messages" (game: ModelGame)
     with scenarios {
-  expect_check_agrees(game)
+  expect_check_agrees(each(game, game.as_family()))
 }
 
 test "say has every text of a ready language, and lacks one of any other" (
-  game: ModelGame,
+  drawn_game: ModelGame,
   drawn: List<Count>,
 ) with scenarios {
+  game = each(drawn_game, drawn_game.as_family())
+
   // The first 320 counts have every case of the model's rules.
   counts = List.filled_by(320, n => Count(n)) + drawn + [max_count]
   operands = counts.map(count => "{count}").join(" ")
@@ -160,12 +162,12 @@ test "say has every text of a ready language, and lacks one of any other" (
     for language in game.languages {
       var said = 0
       for message in Message.all {
-        outcome = run_command("say rules messages {language.code.name} {message.name} {operands}")
+        outcome = run_command("say rules messages {language.code.text} {message.name} {operands}")
         expect outcome == game.expected_say(language.code, message, counts)
         if outcome.exit_code == 0 { said += 1 }
       }
 
-      expect verdicts.has("{language.code.name}: ready")
+      expect verdicts.has("{language.code.text}: ready")
         == (said > 0 and said == game.messages().size)
     }
   })
@@ -484,11 +486,13 @@ test "import refuses a language without rules" with scenarios {
   expect_outcome(command, "", english_coins, refusal(2, "there are no rules for de"))
 }
 
-test "an export has the model's slots and texts, and importing it changes nothing" (game: ModelGame)
-    with scenarios {
+test "an export has the model's slots and texts, and importing it changes nothing" (
+  drawn: ModelGame,
+) with scenarios {
+  game = each(drawn, drawn.as_family())
   with_game(game, () => {
     for language in game.languages {
-      code = language.code.name
+      code = language.code.text
       exported = run_command("export rules messages {code} {code}")
       expect exported.exit_code == game.expected_export_code(language.code)
       if exported.exit_code != 0 {

@@ -78,7 +78,19 @@ fn ModelRule.passes(self, n: Int) -> Bool {
   @first.passes(n)
 }
 
-pub type Code = ar | cs | en | fr | ja | ru | xx
+pub table Code | text: Str  | base: Str? | is_new: Bool {
+  ar           | "ar"       | none       | false
+  cs           | "cs"       | none       | false
+  en           | "en"       | none       | false
+  fr           | "fr"       | none       | false
+  ja           | "ja"       | none       | false
+  ru           | "ru"       | none       | false
+  xx           | "xx"       | none       | true
+  british      | "en-GB"    | "en"       | true
+  european     | "en_150"   | "en"       | true
+  nested       | "en-GB-US" | "en-GB"    | true
+  lower        | "en-gb"    | none       | true
+}
 
 pub table Message | ending: Str {
   coins           | "монет"
@@ -125,13 +137,13 @@ fn ModelLanguage.hole(self, message: Message, form: Form) -> Hole? {
 }
 
 // Each text names its place, so one that's taken from anywhere else is noticed.
-fn ModelLanguage.text(self, message: Message, form: Form) -> Text? {
+fn ModelLanguage.own_text(self, message: Message, form: Form) -> Text? {
   if @forgotten_in == :messages or @hole(message, form) is not none { return none }
-  "%d {@code.name} {message.name} {form.name} {message.ending}"
+  "%d {@code.text} {message.name} {form.name} {message.ending}"
 }
 
 fn ModelLanguage.range_line(self) -> Text {
-  declared = Legacy.declaration(@code.name) else Declaration { threshold: 0, divisors: [] }
+  declared = Legacy.declaration(@code.text) else Declaration { threshold: 0, divisors: [] }
   var threshold = Int(declared.threshold), divisors = declared.divisors.map(divisor => Int(divisor))
   for rule in @rules {
     for used in [some(rule.first), rule.also, rule.instead].filter_map(used => used) {
@@ -146,16 +158,16 @@ fn ModelLanguage.range_line(self) -> Text {
 }
 
 // Returns the report's lines about a language whose first rule is on the given line.
-fn ModelLanguage.expected(self, first_line: Int, messages: [Message]) -> List<Text> {
+fn ModelLanguage.expected(self, first_line: Int, game: ModelGame) -> List<Text> {
   forms = @forms()
   chosen = List.filled_by(model_counts, n => @select(n))
 
   var details: List<Text> = [@range_line()]
-  if @code == :xx {
-    details.push("  new: the old module doesn't know xx")
+  if @code.is_new {
+    details.push("  new: the old module doesn't know {@code.text}")
   } else {
     var seen = Set<(Form, Form)>()
-    for n, was in Legacy.choose(@code.name, List.filled_by(model_counts, n => Count(n))) {
+    for n, was in Legacy.choose(@code.text, List.filled_by(model_counts, n => Count(n))) {
       now = forms[chosen[n]]
       if was == now or seen.has((was, now)) { continue }
       seen.add((was, now))
@@ -168,17 +180,26 @@ fn ModelLanguage.expected(self, first_line: Int, messages: [Message]) -> List<Te
     details.push("  never selected: the rule for {form.name} on line {first_line + at}")
   }
 
-  var verdict = "ready"
+  var verdict = "ready", borrowed = 0
   for form in Form.all {
     n = chosen.find_where(at => forms[at] == form) else continue
-    for message in messages {
-      if @text(message, form) is not none { continue }
-      details.push("  missing text: {message.name}.{form.name}, first needed at {n}")
-      verdict = "not ready"
+    for message in game.messages() {
+      if game.text(self, message, form) is none {
+        details.push("  missing text: {message.name}.{form.name}, first needed at {n}")
+        verdict = "not ready"
+      } else if @own_text(message, form) is none {
+        borrowed += 1
+      }
     }
   }
 
-  details.insert(0, "{@code.name}: {verdict}")
+  if borrowed > 0 and @code.base is some(base) {
+    details.push(
+      "  borrowed: {borrowed} {if borrowed == 1 { "text" } else { "texts" }} from {base}"
+    )
+  }
+
+  details.insert(0, "{@code.text}: {verdict}")
   details
 }
 
@@ -197,6 +218,21 @@ fn ModelGame.languages_in(self, file: File) -> List<ModelLanguage> {
 
   // The files list their languages in different orders.
   if file == :rules { found } else { found.reversed() }
+}
+
+fn ModelGame.text(self, language: ModelLanguage, message: Message, form: Form) -> Text? {
+  if language.own_text(message, form) is some(own) { return own }
+  with_texts = @languages_in(:messages)
+  base = try with_texts.first_where(other => language.code.base == other.code.text)
+  base.own_text(message, form)
+}
+
+// Drawn codes are seldom related, so this gives the languages codes that are.
+pub fn ModelGame.as_family(self) -> ModelGame {
+  codes = [Code.british, :en, :nested, :european]
+  languages =
+    List.filled_by(@languages.size, at => ModelLanguage { ..@languages[at], code: codes[at] })
+  ModelGame { ..self, languages }
 }
 
 // Returns the message and form of each line in the language's section of the message file.
@@ -219,7 +255,7 @@ pub fn ModelGame.messages(self) -> List<Message> {
 pub fn ModelGame.rule_file(self) -> Text {
   var file = ""
   for language in @languages_in(:rules) {
-    file += "[{language.code.name}]\n{language.rule_lines()}"
+    file += "[{language.code.text}]\n{language.rule_lines()}"
   }
 
   file
@@ -228,9 +264,9 @@ pub fn ModelGame.rule_file(self) -> Text {
 pub fn ModelGame.message_file(self) -> Text {
   var file = ""
   for language in @languages_in(:messages) {
-    file += "[{language.code.name}]\n"
+    file += "[{language.code.text}]\n"
     for (message, form) in @lines_of(language) {
-      file += "{message.name}.{form.name} = {language.text(message, form) else ""}\n"
+      file += "{message.name}.{form.name} = {language.own_text(message, form) else ""}\n"
     }
   }
 
@@ -251,15 +287,15 @@ pub fn ModelGame.expected_say(
   if @messages().is_empty() { return refusal(2, "messages:1: the file has no messages") }
   with_rules = @languages_in(:rules)
   language = with_rules.first_where(language => language.code == code)
-    else return refusal(2, "there are no rules for {code.name}")
+    else return refusal(2, "there are no rules for {code.text}")
   if not @messages().has(message) { return refusal(2, "there's no message named {message.name}") }
 
   var stdout = ""
   for count in counts {
     form = language.forms()[language.select(count)]
-    text = language.text(message, form) else return refusal(
+    text = @text(language, message, form) else return refusal(
       1,
-      "{code.name} has no text for {message.name}.{form.name}, which {count} selects",
+      "{code.text} has no text for {message.name}.{form.name}, which {count} selects",
     )
     stdout += "{filled(text, count)}\n"
   }
@@ -268,18 +304,17 @@ pub fn ModelGame.expected_say(
 }
 
 pub fn ModelGame.expected_check(self) -> CommandResult {
-  messages = @messages()
-  if messages.is_empty() { return refusal(2, "messages:1: the file has no messages") }
+  if @messages().is_empty() { return refusal(2, "messages:1: the file has no messages") }
 
   var lines = List<Text>(), heading_line = 1
   for language in @languages_in(:rules) {
-    lines.append(language.expected(heading_line + 1, messages))
+    lines.append(language.expected(heading_line + 1, self))
     heading_line += language.rules.size + 2
   }
 
   for language in @languages_in(:messages) {
     if language.forgotten_in == :rules {
-      lines.append(["{language.code.name}: not ready", "  no rules"])
+      lines.append(["{language.code.text}: not ready", "  no rules"])
     }
   }
 
@@ -307,10 +342,10 @@ pub fn ModelGame.expected_entries(self, code: Code) -> Text {
     }
 
     entries += "msgctxt \"{message.name}\"\n"
-    entries += "msgid \"{language.text(message, language.form(1)) else ""}\"\n"
-    entries += "msgid_plural \"{language.text(message, language.form(2)) else ""}\"\n"
+    entries += "msgid \"{@text(language, message, language.form(1)) else ""}\"\n"
+    entries += "msgid_plural \"{@text(language, message, language.form(2)) else ""}\"\n"
     for number, (form, _) in slots {
-      entries += "msgstr[{number}] \"{language.text(message, form) else ""}\"\n"
+      entries += "msgstr[{number}] \"{@text(language, message, form) else ""}\"\n"
     }
   }
 
