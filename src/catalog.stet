@@ -53,10 +53,31 @@ fn Catalog.own_text(self, language: Str, name: Str, form: Form) -> Str? {
 
 // Returns the text that a player sees. A regional language borrows what it lacks from its base.
 pub fn Catalog.text(self, language: Str, name: Str, form: Form) -> Str? {
+  // A language's own visible text always wins.
+  claim if @given(language, name, form) is some(given) and is_visible(given) { result == given }
+
+  // A player never sees a blank, or a text that's meant for another message, form or language.
+  claim if result is some(found) {
+    is_visible(found)
+      and (@given(language, name, form) == found
+        or (regions.base_of(language) is some(base) and @given(base, name, form) == found))
+  }
+
+  // What the base gives never has to be copied.
+  claim if regions.base_of(language) is some(base)
+      and @given(base, name, form) is some(given)
+      and is_visible(given) {
+    result is not none
+  }
+
   @own_text(language, name, form) else @own_text(try regions.base_of(language), name, form)
 }
 
 pub fn Catalog.is_borrowed(self, language: Str, name: Str, form: Form) -> Bool {
+  claim result
+    == (@text(language, name, form) is some(found) and @given(language, name, form) != found)
+  claim if result { regions.base_of(language) is not none }
+
   @own_text(language, name, form) is none and @text(language, name, form) is not none
 }
 

@@ -35,6 +35,8 @@ fn gap_line(gap: Gap) -> Text {
 }
 
 fn loan_line(loan: Loan) -> Text {
+  claim result.starts_with("  borrowed: {loan.text_count} "), result.ends_with(" {loan.base}\n")
+
   noun = if loan.text_count == 1 { "text" } else { "texts" }
   "  borrowed: {loan.text_count} {noun} from {loan.base}\n"
 }

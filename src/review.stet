@@ -121,16 +121,37 @@ fn find_gaps(survey: Survey, texts: Catalog, language: Str) -> List<Gap> {
   Form.all.flat_map(form => gaps_in(form, survey, texts, language))
 }
 
+spec fn is_needed(form: Form, rules: Table) -> Bool {
+  any count: Count { rules.form(count) == form }
+}
+
+fn borrowed_in(form: Form, survey: Survey, texts: Catalog, language: Str) -> Size {
+  claim result
+    == if is_needed(form, survey.versions.after) {
+      texts.names.count(name => texts.is_borrowed(language, name, form))
+    } else {
+      0
+    }
+
+  if survey.first_with(form) is none { return 0 }
+  texts.names.count(name => texts.is_borrowed(language, name, form))
+}
+
 fn find_loan(survey: Survey, texts: Catalog, language: Str) -> Loan? {
+  claim (result is not none) == any form: Form { borrowed_in(form, survey, texts, language) > 0 }
+  claim if result is some(loan) {
+    regions.base_of(language) == loan.base
+      and loan.text_count == Form.all.sum(form => borrowed_in(form, survey, texts, language))
+  }
+
   base = try regions.base_of(language)
-  text_count = Form.all
-    .filter(form => survey.first_with(form) is not none)
-    .sum(form => texts.names.count(name => texts.is_borrowed(language, name, form)))
+  text_count = Form.all.sum(form => borrowed_in(form, survey, texts, language))
   if text_count > 0 { Loan { base, text_count } } else { none }
 }
 
 pub fn Review.of(survey: Survey, texts: Catalog, language: Str) -> Review {
   claim result.changes == find_changes(survey), result.gaps == find_gaps(survey, texts, language)
+  claim result.loan == find_loan(survey, texts, language)
   claim every position: Size {
     result.unselected_rules.has(position)
       == (position < survey.versions.after.rules.size
