@@ -56,6 +56,29 @@ as `0, 5..9` by `=` or `!=`, or with one number by `<`, `<=`, `>` or `>=`. Join 
 
 In a message, `%d` is the count and `%%` is a percent sign. Anything else is copied as it is.
 
+## Regional languages
+A regional language only has to give the texts that differ from its base's.
+
+    [en]
+    rank.one = Armor of the first rank
+    rank.other = Rank %d
+
+    [en-GB]
+    rank.one = Armour of the first rank
+
+Its code is the base's, then `-` or `_`, and then two capital letters or three digits. So `en-GB`
+has the base `en`, `es_419` has `es` and `zh-Hant-HK` has `zh-Hant`, but `sr-Latn` and `en-gb` have
+none.
+- Where its text is missing or blank, it borrows the visible text that the base's own section gives
+  for the same message and form. `say`, `check` and `export` treat that as the language's text.
+- It needs rules of its own, which choose the form, but it needn't have a section of messages. The
+  base needn't have rules, though `check` calls no language ready without them.
+- If it borrows texts that some count needs, `check` ends its lines with one such as
+  `borrowed: 3 texts from en`. That doesn't hold back "ready".
+- `import` puts its texts into its own section, and never the base's. A text that's the same as the
+  one it borrows isn't copied, so it goes on following the base. If you change the base while a PO
+  file is out, the old text that comes back differs, and so becomes the language's own.
+
 ## Working with translators
     $ tmp/plurals export example/rules.txt example/messages.txt en sl > tmp/sl.po
     $ tail -n 11 tmp/sl.po
@@ -131,8 +154,12 @@ These hold for every count and all files that the command accepts, in runs that 
 **Finding a text**
 - No line of a file, other than a blank or a comment, is lost or put under another heading. A
   language's table has a rule for each of its lines, in order.
-- A text is found if, and only if, it's visible and its own language's section gives it for that
-  message and form. The messages to translate are just those that some line mentions.
+- A language has a base just when its code has the shape given above, and the base is the code
+  without its region.
+- If a language's own section gives a visible text for a message and form, that's the one found.
+  Otherwise it's the visible one that its base's own section gives for them, or else none. So a
+  language that isn't regional only ever gets its own texts.
+- The messages to translate are just those that some line mentions.
 - Each text that's listed as missing isn't found, and comes with the smallest count that needs it.
   None that a count needs is left out.
 
@@ -142,6 +169,8 @@ These hold for every count and all files that the command accepts, in runs that 
 - It prints a verdict for each language of either file, a line for each finding, the summary, and
   nothing else. A finding's line ends with its smallest count, or its rule's line number. The
   summary is made from the number of ready verdicts, and the number of all.
+- A language also gets a "borrowed" line, after its others, just when it has rules and borrows a
+  text that some count needs. The line gives the number of those texts, and ends with the base.
 - A language is printed as ready if, and only if, it has rules and a text is found for every message
   at every count.
 - It exits with 0 if all are ready and 1 if one isn't. If it can't read a file, make the report or
@@ -167,7 +196,8 @@ These hold for every count and all files that the command accepts, in runs that 
   Each goes to the form that its slot serves, and has no line break.
 - A line of the message file is kept, in order, unless it's in the language's own section and a
   different text was taken for its message and form. The last line may be given a line ending.
-- If the message file already has every text that's taken, it comes back byte for byte.
+- If the language already has or borrows every text that's taken, the message file comes back byte
+  for byte.
 
 Both commands exit with 0 just when they've printed their file, and print nothing else on standard
 output.
@@ -183,18 +213,21 @@ All of this is only tested, unless it says that it's checked.
   any size, and generated message files, are compared with models.
 - **Refusals.** That good files are accepted and bad ones refused, at their first mistake.
 - **The report's words.** What the summary and the range's line say, the rest of each finding's
-  line, the order of the findings, that each is listed once, and that N and P come from no more
-  thresholds and divisors than the two versions declare.
+  line and of the "borrowed" line, the order of the findings, that each is listed once and each
+  borrowed text counted once, and that N and P come from no more thresholds and divisors than the
+  two versions declare.
 - **The warning.** In `check`, it's proved to come just when the work is above its limit, but
   counting that work is only tested. So is the warning in `export` and `import`.
 - **The text of a PO file.** Writing and reading its strings, flags, header and formula, what that
   formula's operators mean, and each slot's three smallest counts. So it's only tested that an
-  untouched export gives back the message file. Where GNU gettext is installed, a script also sends
-  an export through its tools.
-- **An import's new lines.** That they're all added, in the right place, and read back as the texts
-  that were taken. Generated message files are updated and read again.
+  export shows borrowed texts, and that an untouched one gives back the message file. Where GNU
+  gettext is installed, a script also sends an export through its tools.
+- **An import's new lines.** That they're all added, in the language's own section and not its
+  base's, and read back as the texts that were taken. Generated message files are updated and read
+  again.
 
-Generated games, with up to four languages and three messages, are run through the whole command.
-All that `check` and `say` print, and their exit codes, are compared with a model that tries each
-count in turn (src/model.tests). So are the entries that `export` prints, and each export is
-imported again. The scripts in test/ run the built program, on large input too.
+Generated games, with up to four languages and three messages, are run through the whole command,
+both as they're drawn and with their languages made a base and its regions. All that `check` and
+`say` print, and their exit codes, are compared with a model that tries each count in turn
+(src/model.tests). So are the entries that `export` prints, and each export is imported again. The
+scripts in test/ run the built program, on large input too.
