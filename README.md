@@ -108,8 +108,8 @@ its line, and new ones follow the section's last text line. Every other line sta
   reorder them. It may compare `n` or `n % NUMBER` with a number, and use `!`, `&&`, `||`, `?:` and
   parentheses. If two counts share a slot but not a form, or a form but not a slot, the file is
   refused with "disagrees with the rules, first at N".
-- Fuzzy and obsolete entries are skipped, and so are blank or invisible texts. An entry whose
-  msgctxt isn't one of your messages is skipped with a warning.
+- Fuzzy and obsolete entries are skipped, and so are blank or invisible texts, and any slot that no
+  count gets. An entry whose msgctxt isn't one of your messages is skipped with a warning.
 - It also refuses bad syntax, a missing or wrong Language, a missing Plural-Forms, a slot of
   nplurals or more, a second entry for a message, an entry without nplurals texts, and a text with a
   line break or another control character but a tab. Each refusal names the PO file and the line.
@@ -166,11 +166,11 @@ These hold for every count and all files that the command accepts, in runs that 
 **What `check` prints and returns**
 - Once both files are read, it makes a report, unless a period is above the largest count or the C
   module contradicts its declaration.
-- It prints a verdict for each language of either file, a line for each finding, the summary, and
-  nothing else. A finding's line ends with its smallest count, or its rule's line number. The
-  summary is made from the number of ready verdicts, and the number of all.
-- A language also gets a "borrowed" line, after its others, just when it has rules and borrows a
-  text that some count needs. The line gives the number of those texts, and ends with the base.
+- It prints a verdict for each language of either file, and then the summary.
+- Each change, rule that's never selected and missing text gets a line under its language. The line
+  ends with its smallest count, or the rule's line number.
+- A language gets a "borrowed" line just when it has rules and borrows a text that some count needs.
+  That line comes after its others, and ends with the base.
 - A language is printed as ready if, and only if, it has rules and a text is found for every message
   at every count.
 - It exits with 0 if all are ready and 1 if one isn't. If it can't read a file, make the report or
@@ -184,23 +184,24 @@ These hold for every count and all files that the command accepts, in runs that 
 
 **Exporting**
 - The slots are just the forms that some count selects, in order.
-- The formula that's made for Plural-Forms gives every count its form's slot. Wording that formula,
-  and laying out the file, are only tested.
+- The formula that's made for Plural-Forms gives every count its form's slot.
+- Writing those into the file is only tested, and so is that each slot holds its form's text.
 
 **Importing**
 - If a PO file is accepted, its formula and the language's rules agree on every count: two counts
   share a slot just when they share a form, and every slot is below nplurals.
 - A formula that has been read is only refused for a period that's too long, or at the smallest
   count that clashes or gets too high a slot. The refusal's words are only tested.
-- The texts that are taken are just the visible ones in entries for your messages that aren't fuzzy.
-  Each goes to the form that its slot serves, and has no line break.
+- A text is taken just when it's visible, some count gets its slot, and its entry is for one of your
+  messages and isn't fuzzy. It's taken for the form that its slot serves, and has no line break.
+  That it then reaches the printed message file is only tested.
 - A line of the message file is kept, in order, unless it's in the language's own section and a
   different text was taken for its message and form. The last line may be given a line ending.
 - If the language already has or borrows every text that's taken, the message file comes back byte
   for byte.
 
-Both commands exit with 0 just when they've printed their file, and print nothing else on standard
-output.
+`export` and `import` exit with 0 just when they've printed their file, and print nothing else on
+standard output.
 
 ## Where the proofs stop
 All of this is only tested, unless it says that it's checked.
@@ -212,19 +213,18 @@ All of this is only tested, unless it says that it's checked.
   comparison, `and` and `or` mean, and which characters are visible. Generated rules with numbers of
   any size, and generated message files, are compared with models.
 - **Refusals.** That good files are accepted and bad ones refused, at their first mistake.
-- **The report's words.** What the summary and the range's line say, the rest of each finding's
-  line and of the "borrowed" line, the order of the findings, that each is listed once and each
-  borrowed text counted once, and that N and P come from no more thresholds and divisors than the
-  two versions declare.
+- **The report's words.** The wording of its lines, apart from the endings named above. The order of
+  the findings, that each is listed once, and that each borrowed text is counted once. That N and P
+  come from no more thresholds and divisors than the two versions declare.
 - **The warning.** In `check`, it's proved to come just when the work is above its limit, but
   counting that work is only tested. So is the warning in `export` and `import`.
 - **The text of a PO file.** Writing and reading its strings, flags, header and formula, what that
   formula's operators mean, and each slot's three smallest counts. So it's only tested that an
-  export shows borrowed texts, and that an untouched one gives back the message file. Where GNU
-  gettext is installed, a script also sends an export through its tools.
-- **An import's new lines.** That they're all added, in the language's own section and not its
-  base's, and read back as the texts that were taken. Generated message files are updated and read
-  again.
+  export shows the right source, own and borrowed texts, and that an untouched one gives back the
+  message file. Where GNU gettext is installed, a script also sends an export through its tools.
+- **The lines that an import writes,** both replaced and new. That each text that differs is written
+  under its own message and form, that new lines go in the language's own section, and that nothing
+  else is added. Generated message files are updated and read again.
 
 Generated games, with up to four languages and three messages, are run through the whole command,
 both as they're drawn and with their languages made a base and its regions. All that `check` and
