@@ -380,23 +380,27 @@ test "import takes a PO file as a translator's tool has rewritten it" with scena
   expect_import("pl", rules, messages, po, CommandResult { stdout, stderr })
 }
 
-// A PO file whose Plural-Forms is on line 5, and whose texts start on line 10.
-fn coins_po(language: Str, formula: Str, texts: [Str]) -> Text {
-  var po = """
+fn po_header(language: Str, slot_count: Int, formula: Str) -> Text {
+  """
     msgid ""
     msgstr ""
     "Language: {language}\\n"
     "Content-Type: text/plain; charset=UTF-8\\n"
-    "Plural-Forms: nplurals={texts.size}; plural={formula};\\n"
-
-    msgctxt "coins"
-    msgid "%d coin"
-    msgid_plural "%d coins"
+    "Plural-Forms: nplurals={slot_count}; plural={formula};\\n"
 
     """
+}
 
-  for slot, text in texts { po += "msgstr[{slot}] \"{text}\"\n" }
-  po
+// It starts with a blank line.
+fn po_entry(name: Str, id: Str, plural_id: Str, texts: [Str]) -> Text {
+  var entry = "\nmsgctxt \"{name}\"\nmsgid \"{id}\"\nmsgid_plural \"{plural_id}\"\n"
+  for slot, text in texts { entry += "msgstr[{slot}] \"{text}\"\n" }
+  entry
+}
+
+// A PO file whose Plural-Forms is on line 5, and whose texts start on line 10.
+fn coins_po(language: Str, formula: Str, texts: [Str]) -> Text {
+  po_header(language, texts.size, formula) + po_entry("coins", "%d coin", "%d coins", texts)
 }
 
 test "import matches reordered slots, and adds a section" with scenarios {
@@ -764,4 +768,48 @@ test "import doesn't copy a borrowed text, but replaces an own one even with the
     coins_po("en-GB", "n != 1", ["%d coin", "%d pence"]),
     CommandResult { stdout: english_coins + after },
   )
+}
+
+const english_rules = "one: n = 1\nother: otherwise"
+
+fn out_of_date(line_number: Int, name: Str) -> Text {
+  "plurals: in.po:{line_number}: skipped, as the entry for {name} is out of date\n"
+}
+
+test "an old export doesn't bring back a text that the base has changed" with scenarios {
+  messages = "[en]\ncoins.one = %d gem\ncoins.other = %d gems\n"
+  expect_import(
+    "en-GB",
+    english_rules,
+    messages,
+    coins_po("en-GB", "(n != 1)", ["%d coin", "%d coins"]),
+    CommandResult { stdout: messages, stderr: out_of_date(7, "coins") },
+  )
+}
+
+test "import skips the translations of old sentences, and takes the rest" with scenarios {
+  messages = """
+    [en]
+    coins.one = %d coin
+    coins.other = %d gold coins
+    keys.one = %d card
+    keys.other = %d cards
+    spares.one = %d key
+    spares.other = %d keys
+    lives.one = %d life
+    lives.other = %d lives
+
+    [de]
+    coins.one = %d Münze
+    coins.other = %d Goldmünzen
+
+    """
+
+  po = coins_po("de", "(n != 1)", ["%d Taler", "%d Taler"])
+    + po_entry("keys", "%d key", "%d keys", ["%d Schlüssel", "%d Schlüssel"])
+    + po_entry("lives", "%d life", "%d lives", ["%d Leben", "%s Leben"])
+  expect_import("de", english_rules, messages, po, CommandResult {
+    stdout: messages + "lives.one = %d Leben\nlives.other = %s Leben\n",
+    stderr: out_of_date(7, "coins") + out_of_date(13, "keys"),
+  })
 }
