@@ -126,6 +126,12 @@ test "a language has just the texts that are written for it or its base" (lines:
 
   catalog = parse(file)
   expect catalog.names.sorted() == Set.of(lines.map(line => "{line.name.text}")).keys().sorted()
+  for name in Name.all {
+    named = lines.filter(line => line.name == name)
+    wordings = Set.of(named.filter(line => line.wording.shows).map(line => Text(line.wording.text)))
+    expect catalog.wordings().get(name.text) == if named.is_empty() { none } else { some(wordings) }
+  }
+
   for code in Code.all {
     for name in Name.all {
       for form in Form.all {

@@ -312,7 +312,7 @@ fn import_po(all_tables: Map<Text, Table>, messages: MessageFile, po: cli.File) 
 
   claim before MessageFile.updated(_, updates) {
     any pair_slots(_, _, delivery, _) returned slots {
-      po_import.are_taken_from(updates, delivery.entries, Set.of(messages.texts.names), slots)
+      po_import.are_taken_from(updates, delivery.entries, messages.texts.wordings(), slots)
     }
   }
 
@@ -331,12 +331,12 @@ fn import_po(all_tables: Map<Text, Table>, messages: MessageFile, po: cli.File) 
   rules = rules_for(all_tables, language)
   delivery = load(po, file => po_import.parse(file, language))
   slots = pair_slots(language, rules, delivery, po)
-  names = Set.of(messages.texts.names)
-  updates = delivery.updates(names, slots) catch e {
+  wordings = messages.texts.wordings()
+  updates = delivery.updates(wordings, slots) catch e {
     fail Failure { problem: :bad_input, message: located(po, e) }
   }
 
-  for warning in delivery.warnings(names) {
+  for warning in delivery.warnings(wordings) {
     Log.line("plurals: {system.unquoted_line(located(po, warning))}")
   }
 

@@ -27,7 +27,14 @@ pub fn Quoted.lines(self) -> List<Line> {
   lines
 }
 
-pub data Entry { line_number: Int, is_fuzzy: Bool, context: Text?, id: Text, texts: List<Quoted> }
+pub data Entry {
+  line_number: Int,
+  is_fuzzy: Bool,
+  context: Text?,
+  id: Text,
+  plural_id: Text?,
+  texts: List<Quoted>,
+}
 
 const keyword_letters = ascii_set_where(c => c is 'a'..='z' | '_')
 const digits = ascii_set("0123456789")
@@ -119,13 +126,21 @@ fn parse_entry(edit scanner: Scanner, lines: LineIndex, is_fuzzy: Bool) -> Entry
   line_number = lines.line_at(scanner.offset())
   context = parse_field(edit scanner, lines, "msgctxt")
   id = parse_field(edit scanner, lines, "msgid") else fail expected(scanner, "msgid")
-  texts: List<Quoted> = if parse_field(edit scanner, lines, "msgid_plural") is not none {
+  plural_id = parse_field(edit scanner, lines, "msgid_plural")
+  texts: List<Quoted> = if plural_id is not none {
     parse_plural_texts(edit scanner, lines)
   } else {
     [parse_field(edit scanner, lines, "msgstr") else fail expected(scanner, "msgstr")]
   }
 
-  Entry { line_number, is_fuzzy, context: context?.text, id: id.text, texts }
+  Entry {
+    line_number,
+    is_fuzzy,
+    context: context?.text,
+    id: id.text,
+    plural_id: plural_id?.text,
+    texts,
+  }
 }
 
 // Skips the comments above an entry, and returns whether they flag it as fuzzy.

@@ -20,6 +20,7 @@ test "an entry has a context, a msgid and its texts, each with its line" {
   entries = parse(each("", "\u{feff}") + file.replace("\n", each("\n", "\r\n")))
   expect entries.map(entry => (entry.line_number, entry.context else "none", entry.id))
     == [(4, "coins", "%d coin"), (13, "none", "Quit")]
+  expect entries.map(entry => entry.plural_id else "none") == ["%d coins", "none"]
   expect entries.flat_map(entry => entry.texts.map(found => (found.line_number, found.text)))
     == [(8, "# a"), (10, "%d b"), (13, "c")]
 }

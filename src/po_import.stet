@@ -1,5 +1,5 @@
 // Decides whether a translator's PO file is accepted, and which of its texts are taken.
-import ./catalog
+import ./catalog { Wordings }
 import ./forms { Count, Form }
 import ./message_file { Update }
 import ./plural_forms { PluralForms }
@@ -113,40 +113,45 @@ fn updates_from(entry: Entry, name: Str, slots: Map<Form, Count>) -> List<Update
 }
 
 // Returns none if the entry isn't for one of our messages.
-fn name_among(entry: Entry, names: Set<Text>) -> Str? {
+fn name_among(entry: Entry, wordings: Wordings) -> Str? {
   name = try entry.context
-  if names.has(name) { name } else { none }
+  if wordings.has(name) { name } else { none }
 }
 
-spec fn is_wanted(entry: Entry, names: Set<Text>) -> Bool {
-  not entry.is_fuzzy and entry.context is some(name) and names.has(name)
+// The translator is sure of the entry, and all that they translated is still its message's text.
+spec fn is_wanted(entry: Entry, wordings: Wordings) -> Bool {
+  not entry.is_fuzzy
+    and entry.context is some(name)
+    and wordings.get(name) is some(current)
+    and current.has(entry.id)
+    and if entry.plural_id is some(plural_id) { current.has(plural_id) } else { true }
 }
 
 // The updates are the visible texts of the wanted entries, each under the form of its own slot.
 pub spec fn are_taken_from(
   updates: [Update],
   entries: [Entry],
-  names: Set<Text>,
+  wordings: Wordings,
   slots: Map<Form, Count>,
 ) -> Bool {
   (every update in updates {
     fits_on_a_line(update)
-      and any entry in entries { is_wanted(entry, names) and gives(entry, slots, update) }
+      and any entry in entries { is_wanted(entry, wordings) and gives(entry, slots, update) }
   })
     and every entry in entries {
-      if is_wanted(entry, names) { are_all_taken(entry, slots, updates) }
+      if is_wanted(entry, wordings) { are_all_taken(entry, slots, updates) }
     }
 }
 
 // Returns the texts to import, in the order of the entries and then of the forms.
-pub fn Delivery.updates(self, names: Set<Text>, slots: Map<Form, Count>) -> List<Update> {
-  claim if succeeds { are_taken_from(result, @entries, names, slots) }
+pub fn Delivery.updates(self, wordings: Wordings, slots: Map<Form, Count>) -> List<Update> {
+  claim if succeeds { are_taken_from(result, @entries, wordings, slots) }
 
   var updates = List<Update>(), seen = Set<Text>()
   for at, entry in @entries {
-    invariant are_taken_from(updates, @entries[..at], names, slots)
+    invariant are_taken_from(updates, @entries[..at], wordings, slots)
 
-    name = name_among(entry, names) else continue
+    name = name_among(entry, wordings) else continue
     if seen.has(name) {
       fail mistake_in(entry, "there's already an entry for {name}")
     }
@@ -166,8 +171,8 @@ pub fn Delivery.updates(self, names: Set<Text>, slots: Map<Form, Count>) -> List
 }
 
 // Returns a warning for each entry that isn't for one of our messages.
-pub fn Delivery.warnings(self, names: Set<Text>) -> List<Mistake> {
-  @entries.filter(entry => name_among(entry, names) is none).map(entry => {
+pub fn Delivery.warnings(self, wordings: Wordings) -> List<Mistake> {
+  @entries.filter(entry => name_among(entry, wordings) is none).map(entry => {
     if entry.context is some(name) {
       mistake_in(entry, "skipped, as there's no message named {name}")
     } else {

@@ -15,11 +15,13 @@ fn entry(name: Str, texts: [Str]) -> Text {
   lines
 }
 
-fn names() -> Set<Text> { Set.of(["coins", "lives"]) }
+fn wordings() -> Wordings {
+  catalog.parse("[en]\ncoins.one = a\ncoins.other = b\nlives.one = a\nlives.other = b").wordings()
+}
 
 fn taken(entries: Str) -> List<Text> {
   delivery(entries)
-    .updates(names(), Map.of_pairs([(:other, 0), (:one, 2)]))
+    .updates(wordings(), Map.of_pairs([(:other, 0), (:one, 2)]))
     .map(update => "{update.name}.{update.form.name}={update.text}")
 }
 
@@ -84,8 +86,58 @@ test "a second entry for a message is refused, even if one of them is fuzzy" {
 
 test "each entry that isn't for one of our messages is warned of" {
   entries = entry("coins", ["a"]) + entry("Coins", ["a"]) + `msgid "lives" msgstr "a"`
-  expect delivery(entries).warnings(names()) == [
+  expect delivery(entries).warnings(wordings()) == [
     Mistake { line_number: 9, message: "skipped, as there's no message named Coins" },
     Mistake { line_number: 13, message: `skipped, as the entry for "lives" has no msgctxt` },
   ]
+}
+
+table Sentence | text: Str  | shows: Bool {
+  coin         | "%d coin"  | true
+  coins        | "%d coins" | true
+  upper        | "%d Coin"  | true
+  unseen       | "\u{200b}" | false
+  empty        | ""         | false
+}
+
+type Code = en | de
+type Name = coins | lives
+
+test "an entry is taken, or else warned of, by whether its message still has its sentences" (
+  drawn: Map<Code, Map<(Name, Form), Sentence>>,
+) {
+  var file = "[xx]\ncoins.one =\n", current = List<Sentence>()
+  for code, lines in drawn {
+    file += "[{code.name}]\n"
+    for (name, form), sentence in lines {
+      file += "{name.name}.{form.name} = {sentence.text}\n"
+      if name == :coins and sentence.shows { current.push(sentence) }
+    }
+  }
+
+  ours = catalog.parse(file).wordings()
+  fields = header([language_field, `"Plural-Forms: nplurals=1; plural=0;\n"`])
+  for id in Sentence.all {
+    for plural_id in Sentence.all.map(sentence => some(sentence)) + [none] {
+      is_current = current.has(id) and current.has(plural_id else id)
+      rest = if plural_id is some(plural) {
+        "msgid_plural \"{plural.text}\" msgstr[0]"
+      } else {
+        "msgstr"
+      }
+
+      for flag in ["", "#, fuzzy\n"] {
+        parsed =
+          parse("{fields}{flag}msgctxt \"coins\" msgid \"{id.text}\" {rest} \"new\"", "pt-BR")
+        expect parsed.updates(ours, Map.of_pairs([(:other, 0)])).map(update => update.text)
+          == if flag == "" and is_current { ["new"] } else { [] }
+        expect parsed.warnings(ours).map(warning => warning.message)
+          == if flag == "" and not is_current {
+            ["skipped, as the entry for coins is out of date"]
+          } else {
+            []
+          }
+      }
+    }
+  }
 }
