@@ -1,10 +1,7 @@
 # Notes
 
 ## Open questions
-- Should `import` copy a text that's the same as the one the language borrows? Here it doesn't, by
-  rule 9. So a translator can't pin a text against later changes to the base, except by hand. And
-  if the base's text changes between an export and its import, the old one becomes the language's
-  own, since it can't be told from a translator's choice.
+None.
 
 ## Rules that must always hold
 1. Every count selects exactly one form.
@@ -23,6 +20,7 @@
 10. A language's own visible text always wins, and nothing is ever borrowed but from its base's own
     section, for the same message and form.
 11. A language that isn't regional borrows nothing: its texts and verdict come from its own section.
+12. An import never takes a text from a fuzzy or out-of-date entry.
 
 ## Other rules
 - A change is a pair of an old form and a new one, and is listed once however many counts cause it.
@@ -56,7 +54,10 @@
   isn't a condition. Numbers are decimal, and at most the largest count. Nesting of more than 1,000
   levels is refused, but a chain of `&&`, `||` or `?:` may be of any length.
 - An entry with no msgctxt is skipped with a warning that gives its msgid. An entry for a message
-  that isn't ours is warned of even if it's fuzzy, and may be repeated. A msgid is never compared
-  with the source text. A plain `msgstr` counts as one text.
+  that isn't ours is warned of even if it's fuzzy, and may be repeated. It isn't also called out
+  of date. A plain `msgstr` counts as one text.
+- A fuzzy or out-of-date entry may have any texts, but still counts as its message's one entry. A
+  msgid is compared byte for byte, with any spaces around it. A refused file gets no warnings about
+  its entries.
 - A replaced line keeps its line ending. New lines end as the file's first line does, and a last
   line with no ending gets one if new lines follow it. A new section always gets its own blank line.

@@ -77,7 +77,8 @@ none.
   `borrowed: 3 texts from en`. That doesn't hold back "ready".
 - `import` puts its texts into its own section, and never the base's. A text that's the same as the
   one it borrows isn't copied, so it goes on following the base. If you change the base while a PO
-  file is out, the old text that comes back differs, and so becomes the language's own.
+  file is out, the old text that comes back becomes the language's own, unless its entry is skipped
+  as out of date (see below).
 
 ## Working with translators
     $ tmp/plurals export example/rules.txt example/messages.txt en sl > tmp/sl.po
@@ -110,6 +111,12 @@ its line, and new ones follow the section's last text line. Every other line sta
   refused with "disagrees with the rules, first at N".
 - Fuzzy and obsolete entries are skipped, and so are blank or invisible texts, and any slot that no
   count gets. An entry whose msgctxt isn't one of your messages is skipped with a warning.
+- An entry is out of date if its msgid, or its msgid_plural if it has one, isn't exactly one of that
+  message's visible texts, in any section and for any form of the message file. It's skipped with a
+  warning, unless it's fuzzy too. The other entries are imported, and the exit code is 0.
+- **That can't catch every stale text.** An old source text passes if another section, or another
+  form, still has it. And your own edits to a translation while its PO file is out aren't seen, so
+  importing that file undoes them.
 - It also refuses bad syntax, a missing or wrong Language, a missing Plural-Forms, a slot of
   nplurals or more, a second entry for a message, an entry without nplurals texts, and a text with a
   line break or another control character but a tab. Each refusal names the PO file and the line.
@@ -123,6 +130,8 @@ These are settled, and are meant to stay as they are.
   check one language alone, but a forgotten language can't fail the check.
 - A number may have leading zeros. So `n = 1,000` is the list of 1 and 0, as in CLDR, and not a
   thousand.
+- `import` doesn't copy a text that's the same as the borrowed one. To keep such a text when the base
+  changes, add it to the regional section by hand.
 - A divisor above a billion is allowed. You get a warning, and the command carries on, though
   `n % 1000000000000` takes hours and a longer period may never finish.
 - A line break at either end of a PO text is refused, just like one in the middle, and isn't dropped
@@ -193,8 +202,9 @@ These hold for every count and all files that the command accepts, in runs that 
 - A formula that has been read is only refused for a period that's too long, or at the smallest
   count that clashes or gets too high a slot. The refusal's words are only tested.
 - A text is taken just when it's visible, some count gets its slot, and its entry is for one of your
-  messages and isn't fuzzy. It's taken for the form that its slot serves, and has no line break.
-  That it then reaches the printed message file is only tested.
+  messages and is neither fuzzy nor out of date. It's taken for the form that its slot serves, and
+  has no line break. That it then reaches the printed message file is only tested, and so are the
+  warnings about skipped entries.
 - A line of the message file is kept, in order, unless it's in the language's own section and a
   different text was taken for its message and form. The last line may be given a line ending.
 - If the language already has or borrows every text that's taken, the message file comes back byte

@@ -118,6 +118,11 @@ fn name_among(entry: Entry, wordings: Wordings) -> Str? {
   if wordings.has(name) { name } else { none }
 }
 
+// Whether the entry translates a sentence that isn't one of its message's current texts.
+fn is_out_of_date(entry: Entry, current: Set<Text>) -> Bool {
+  not current.has(entry.id) or (entry.plural_id is some(plural_id) and not current.has(plural_id))
+}
+
 // The translator is sure of the entry, and all that they translated is still its message's text.
 spec fn is_wanted(entry: Entry, wordings: Wordings) -> Bool {
   not entry.is_fuzzy
@@ -157,7 +162,7 @@ pub fn Delivery.updates(self, wordings: Wordings, slots: Map<Form, Count>) -> Li
     }
 
     seen.add(name)
-    if entry.is_fuzzy { continue }
+    if entry.is_fuzzy or is_out_of_date(entry, wordings[name]) { continue }
 
     if entry.texts.size != @plural_forms.slot_count {
       texts = entry.texts.size.with_noun("text", "texts")
@@ -170,13 +175,16 @@ pub fn Delivery.updates(self, wordings: Wordings, slots: Map<Form, Count>) -> Li
   updates
 }
 
-// Returns a warning for each entry that isn't for one of our messages.
+fn warning_for(entry: Entry, wordings: Wordings) -> Mistake? {
+  name = entry.context
+    else return mistake_in(entry, "skipped, as the entry for \"{entry.id}\" has no msgctxt")
+  current =
+    wordings.get(name) else return mistake_in(entry, "skipped, as there's no message named {name}")
+  if entry.is_fuzzy or not is_out_of_date(entry, current) { return none }
+  mistake_in(entry, "skipped, as the entry for {name} is out of date")
+}
+
+// Returns a warning for each entry that's skipped, apart from our own messages' fuzzy ones.
 pub fn Delivery.warnings(self, wordings: Wordings) -> List<Mistake> {
-  @entries.filter(entry => name_among(entry, wordings) is none).map(entry => {
-    if entry.context is some(name) {
-      mistake_in(entry, "skipped, as there's no message named {name}")
-    } else {
-      mistake_in(entry, "skipped, as the entry for \"{entry.id}\" has no msgctxt")
-    }
-  })
+  @entries.filter_map(entry => warning_for(entry, wordings))
 }

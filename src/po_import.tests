@@ -15,6 +15,8 @@ fn entry(name: Str, texts: [Str]) -> Text {
   lines
 }
 
+fn outdated(entries: Str) -> Text { entries.replace(`msgid "a"`, `msgid "old"`) }
+
 fn wordings() -> Wordings {
   catalog.parse("[en]\ncoins.one = a\ncoins.other = b\nlives.one = a\nlives.other = b").wordings()
 }
@@ -76,12 +78,24 @@ test "an entry needs exactly nplurals texts" {
 
 test "an entry that's skipped may have any texts" {
   expect taken("#, fuzzy\n" + entry("coins", [`a\nb`]) + entry("gems", [`a\nb`]).repeat(2)) == []
+  expect taken(outdated(entry("coins", [`a\nb`]))) == []
 }
 
 test "a second entry for a message is refused, even if one of them is fuzzy" {
   (first, second) = each(("#", "#"), ("#, fuzzy", "#"), ("#", "#, fuzzy"))
   coins = entry("coins", ["a", "b", "c"])
   expect taken("{first}\n{coins}{second}\n{coins}") fails Mistake { line_number: 13, .. }
+}
+
+test "a second entry for a message is refused, even if one of them is out of date" {
+  coins = entry("coins", ["a", "b", "c"])
+  entries = each(outdated(coins) + coins, coins + outdated(coins))
+  expect taken(entries) fails Mistake { line_number: 11, .. }
+}
+
+test "a msgid has to be exact, even in its spaces" {
+  (exact, spaced) = each((`"a"`, `" a"`), (`"b"`, `"b "`))
+  expect taken(entry("coins", ["x", "y", "z"]).replace(exact, spaced)) == []
 }
 
 test "each entry that isn't for one of our messages is warned of" {

@@ -47,6 +47,12 @@ cmp messages out
 "$PROGRAM" import rules source en-GB en-GB.po > out
 cmp source out
 
-sed s/things/stuff/ en-GB.po > edited.po
+sed /^msgstr/s/things/stuff/ en-GB.po > edited.po
 "$PROGRAM" import rules source en-GB edited.po > out
 { cat source; echo; section en-GB one other | sed s/things/stuff/; } | cmp - out
+
+# Every source text has changed since the export.
+sed s/things/items/ source > newer
+"$PROGRAM" import rules newer en-GB en-GB.po > out 2> err
+cmp newer out
+test "$(grep -c 'out of date' err)" = 50000
