@@ -813,3 +813,50 @@ test "import skips the translations of old sentences, and takes the rest" with s
     stderr: out_of_date(7, "coins") + out_of_date(13, "keys"),
   })
 }
+
+// Each language has the same rules as English.
+fn expect_check(languages: [Str], messages: Str, expected: CommandResult) {
+  with_example(() => {
+    write_file("rules", languages.map(language => "[{language}]\n{english_rules}\n").join("\n"))
+    write_file("messages", messages)
+    expect run_command("check rules messages") == expected
+  })
+}
+
+test "a broken placeholder holds a language back, if some count needs it" with scenarios {
+  messages = """
+    [de]
+    coins.one = eine Münze
+    coins.other = %s Münzen
+    coins.few = %s Münzen
+    keys.one = %1$d Schlüssel
+    keys.other = %d Schlüssel, 100% sicher
+    lives.other = %d%%%D Leben
+
+    [tr]
+    coins.one = %d altın, %50 indirim
+    coins.other = %d altın, %%s
+    keys.one = %d anahtar %
+    keys.other = %dx anahtar
+    lives.one = %d can
+    lives.other = %d can
+    lives.many = %ld can
+
+    """
+
+  stdout = """
+    de: not ready
+      counts 0 to 2 cover every case (period 1)
+      missing text: lives.one, first needed at 1
+      broken text: keys.one, first needed at 1
+      broken text: coins.other, first needed at 0
+      broken text: lives.other, first needed at 0
+    tr: ready
+      counts 0 to 2 cover every case (period 1)
+      new: the old module doesn't know tr
+    1 of 2 languages ready
+
+    """
+
+  expect_check(["de", "tr"], messages, CommandResult { exit_code: 1, stdout })
+}
