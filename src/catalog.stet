@@ -31,6 +31,24 @@ fn draws(char: Char) -> Bool {
 // Editors leave direction marks and other invisible characters in lines that look empty.
 pub fn is_visible(text: Str) -> Bool { text.chars.any(draws) }
 
+const width_or_position = ascii_set("0123456789$")
+
+// Whether the text has something like `%s` or `%1$d`, which the old module would show unfilled.
+pub fn is_broken(text: Str) -> Bool {
+  bytes = text.bytes
+  var at = 0
+  while bytes[at..].find('%') is some(distance) {
+    at += distance + 1
+    if bytes.get(at) is some('d' | '%') {
+      at += 1
+    } else if bytes.get(bytes.skip(at, width_or_position)) is some(byte) and byte.is_letter() {
+      return true
+    }
+  }
+
+  false
+}
+
 // What the file gives for the form, which may be blank.
 spec fn Translation.given(self, name: Str, form: Form) -> Text? {
   try (try @texts.get(name)).get(form)

@@ -38,6 +38,32 @@ test "every character of Unicode is judged by its category, apart from the known
   }
 }
 
+test "a placeholder that the old module doesn't fill is broken" {
+  expect is_broken(each("%s", "%D", "%ld", "%02d", "%1$d", "%$s", "%d%%%D", "枚%5%s", "%d of %i"))
+}
+
+test "any other percent sign is fine, and so is a text with no count" {
+  expect not is_broken(each("100% sicher", "%50 indirim", "%%s", "a coin", "%dx", "%", "% d", "%ü"))
+}
+
+// What the filling doesn't touch is in the parts between its `%%` and `%d`.
+fn has_unfilled_placeholder(text: Str) -> Bool {
+  parts = text.replace("%%", " ").replace("%d", " ").split('%').list()
+  parts[1..].any(part => {
+    part.chars.first_where(char => char is not '0'..='9' | '$') is some('a'..='z' | 'A'..='Z')
+  })
+}
+
+test "every text of up to six of these characters is judged as the model does" {
+  var texts: List<Text> = [""]
+  for _ in 0..6 {
+    texts = texts.flat_map(text => "%dS0$ ü".chars.map(char => "{text}{char}"))
+    for text in texts {
+      expect (text, is_broken(text)) == (text, has_unfilled_placeholder(text))
+    }
+  }
+}
+
 test "a regional language borrows just the texts that it lacks" {
   own = each("", "[en-GB]", "[en-GB]\na.one =", "[en-GB]\na.one = \u{200b}", "[en-GB]\na.two = c")
   expect parse("[en]\na.one = color\n{own}").text("en-GB", "a", :one) == "color"

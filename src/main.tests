@@ -148,7 +148,7 @@ test "check agrees with the model on several languages and messages" (game: Mode
   expect_check_agrees(each(game, game.as_family()))
 }
 
-test "say has every text of a ready language, and lacks one of any other" (
+test "a language is ready just when say has all of its texts, and none is broken" (
   drawn_game: ModelGame,
   drawn: List<Count>,
 ) with scenarios {
@@ -160,15 +160,16 @@ test "say has every text of a ready language, and lacks one of any other" (
   with_game(game, () => {
     verdicts = run_command("check rules messages").stdout.lines().map(line => "{line}")
     for language in game.languages {
-      var said = 0
+      var said = 0, is_broken = false
       for message in Message.all {
         outcome = run_command("say rules messages {language.code.text} {message.name} {operands}")
         expect outcome == game.expected_say(language.code, message, counts)
         if outcome.exit_code == 0 { said += 1 }
+        if model.has_damage(outcome.stdout) { is_broken = true }
       }
 
       expect verdicts.has("{language.code.text}: ready")
-        == (said > 0 and said == game.messages().size)
+        == (said > 0 and said == game.messages().size and not is_broken)
     }
   })
 }

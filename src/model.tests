@@ -95,7 +95,7 @@ pub table Code | text: Str  | base: Str? | is_new: Bool {
 pub table Message | ending: Str {
   coins           | "монет"
   lives           | "%d%% of %%d"
-  keys            | "%s = 5%"
+  keys            | "%%s = 5%"
 }
 
 type ModelRules = List<ModelRule> where it.size <= 6
@@ -104,6 +104,19 @@ type ModelRules = List<ModelRule> where it.size <= 6
 data Hole { message: Message, form: Form, is_left_out: Bool }
 type Holes = List<Hole> where it.size <= 8
 
+// The filling leaves these as they are, and no other part of a text has them.
+table Damage | text: Str {
+  string     | "%S"
+  padded     | "%02d"
+  positional | "%1$d"
+}
+
+pub fn has_damage(text: Str) -> Bool { Damage.all.any(damage => text.contains(damage.text)) }
+
+// A text that the translator has broken, unless it's a hole.
+data Slip { message: Message, form: Form, damage: Damage }
+type Slips = List<Slip> where it.size <= 6
+
 type File = rules | messages
 
 pub data ModelLanguage {
@@ -111,6 +124,7 @@ pub data ModelLanguage {
   rules: ModelRules,
   fallback: Form,
   holes: Holes,
+  slips: Slips,
   forgotten_in: File?,
 }
 
@@ -139,7 +153,8 @@ fn ModelLanguage.hole(self, message: Message, form: Form) -> Hole? {
 // Each text names its place, so one that's taken from anywhere else is noticed.
 fn ModelLanguage.own_text(self, message: Message, form: Form) -> Text? {
   if @forgotten_in == :messages or @hole(message, form) is not none { return none }
-  "%d {@code.text} {message.name} {form.name} {message.ending}"
+  slip = @slips.first_where(slip => slip.message == message and slip.form == form)
+  "%d {@code.text} {message.name} {form.name}{slip?.damage.text else ""} {message.ending}"
 }
 
 fn ModelLanguage.range_line(self) -> Text {
@@ -180,19 +195,23 @@ fn ModelLanguage.expected(self, first_line: Int, game: ModelGame) -> List<Text> 
     details.push("  never selected: the rule for {form.name} on line {first_line + at}")
   }
 
-  var verdict = "ready", borrowed = 0
+  var missing = List<Text>(), broken = List<Text>(), borrowed = 0
   for form in Form.all {
     n = chosen.find_where(at => forms[at] == form) else continue
     for message in game.messages() {
-      if game.text(self, message, form) is none {
-        details.push("  missing text: {message.name}.{form.name}, first needed at {n}")
-        verdict = "not ready"
-      } else if @own_text(message, form) is none {
-        borrowed += 1
+      place = "{message.name}.{form.name}, first needed at {n}"
+      if game.text(self, message, form) is some(text) {
+        if has_damage(text) { broken.push("  broken text: {place}") }
+
+        if @own_text(message, form) is none { borrowed += 1 }
+      } else {
+        missing.push("  missing text: {place}")
       }
     }
   }
 
+  verdict = if missing.is_empty() and broken.is_empty() { "ready" } else { "not ready" }
+  details.append(missing + broken)
   if borrowed > 0 and @code.base is some(base) {
     details.push(
       "  borrowed: {borrowed} {if borrowed == 1 { "text" } else { "texts" }} from {base}"

@@ -158,12 +158,13 @@ pub fn Review.of(survey: Survey, texts: Catalog, language: Str) -> Review {
         and every count: Count { survey.versions.after.select(count) != position })
   }
 
-  // A player of a ready language sees every message, whatever the count. And a language whose
-  // players would is never held back.
+  // A player of a ready language sees every message unbroken, whatever the count. And a language
+  // whose players would is never held back.
   claim result.is_ready() == every name in texts.names {
     every count: Count {
       texts.text(language, name, survey.versions.after.form(count)) is some(text)
         and catalog.is_visible(text)
+        and not catalog.is_broken(text)
     }
   }
 
