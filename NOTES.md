@@ -8,9 +8,9 @@ None.
 2. A rule is reported as never selected when no count at all selects it, and only then.
 3. No change from the old module's choice goes unreported, however large the count, and each is
    shown with the smallest count that causes it.
-4. A language isn't marked ready while any reachable form lacks text, so a player of a ready
-   language never meets a missing or blank message.
-5. A translator is only asked for text that some count needs and that isn't there yet.
+4. A language isn't marked ready while a text that some count needs is missing or broken, so a
+   player of a ready language never meets a missing, blank or broken message.
+5. A translator is only asked for text that some count needs and that's missing or broken.
 6. Messages are filled in just as the old module fills them.
 7. However large the count, an exported or accepted PO file and our rules agree on which text it
    gets, so no translation lands on the wrong form.
@@ -32,7 +32,7 @@ None.
   language with no rules doesn't get that line, as no count needs its texts.
 - A text is missing if it has only spaces, format characters and other invisible ones, such as the
   blank Braille pattern or the placeholder for a pasted picture. ASCII spaces around it are dropped.
-- Text for a form that no count selects is ignored.
+- Text for a form that no count selects is ignored, even if it's broken.
 - A language with messages but no rules isn't ready, even if it's only there to be a base.
 - Language codes are compared exactly, so `pt-BR` doesn't borrow from `PT`, and both `PL` and
   `en-GB` are new to the old module.

@@ -3,8 +3,8 @@
 A game has to say "1 coin" and "22 coins" in languages with up to six plural forms. Its old C
 module, in legacy/, hard-codes the choice of form and fills in the message. This command keeps the
 C filling, takes the choice from a rule file, and tells you what the switch changes and which
-translations are missing, for every count from 0 to 9,223,372,036,854,775,807. It also sends texts
-to translators as PO files, and takes them back.
+translations are missing or broken, for every count from 0 to 9,223,372,036,854,775,807. It also
+sends texts to translators as PO files, and takes them back.
 
 ## Running it
 Building needs a C compiler. Keep the folder plurals.foreign beside the program.
@@ -55,6 +55,18 @@ as `0, 5..9` by `=` or `!=`, or with one number by `<`, `<=`, `>` or `>=`. Join 
     coins.many = %d monet
 
 In a message, `%d` is the count and `%%` is a percent sign. Anything else is copied as it is.
+
+## Broken texts
+A language isn't ready if some count needs a broken text, whether its own or borrowed. After the
+"missing text" lines, `check` prints one such as `broken text: coins.other, first needed at 0` for
+each.
+- Read a text from the left, as the filling does. It's broken if a `%` that isn't part of `%d` or
+  `%%` is followed by an ASCII letter, at once or after only ASCII digits and `$` signs. So `%s`,
+  `%D`, `%ld`, `%02d` and `%1$d` are broken. `100% sicher`, `%50 indirim`, `%%s` and a text with no
+  `%d` aren't. **That can't catch every slip,** such as `% d`.
+- A broken text isn't missing. It still wins over the base's, and counts in the "borrowed" line if
+  it's borrowed. `say`, `export` and `import` treat it like any other, so that it can be seen and
+  mended.
 
 ## Regional languages
 A regional language only has to give the texts that differ from its base's.
@@ -124,7 +136,7 @@ its line, and new ones follow the section's last text line. Every other line sta
 ## Choices to know about
 These are settled, and are meant to stay as they are.
 - A changed choice, or a rule that's never selected, is reported but doesn't hold back a launch. A
-  language that has all of its text is ready.
+  language that has all of its text, and none of it broken, is ready.
 - Two rules may match the same count. The first one wins, so a rule can be hidden by those above it.
 - `check` says nothing about a language that the old module knows and neither file has. So you can
   check one language alone, but a forgotten language can't fail the check.
@@ -169,19 +181,20 @@ These hold for every count and all files that the command accepts, in runs that 
   Otherwise it's the visible one that its base's own section gives for them, or else none. So a
   language that isn't regional only ever gets its own texts.
 - The messages to translate are just those that some line mentions.
-- Each text that's listed as missing isn't found, and comes with the smallest count that needs it.
-  None that a count needs is left out.
+- Each text that's listed as missing isn't found, and each that's listed as broken is found and is
+  broken. Each comes with the smallest count that needs it, and none that a count needs is left out.
+  Telling whether a given text is broken is only tested.
 
 **What `check` prints and returns**
 - Once both files are read, it makes a report, unless a period is above the largest count or the C
   module contradicts its declaration.
 - It prints a verdict for each language of either file, and then the summary.
-- Each change, rule that's never selected and missing text gets a line under its language. The line
-  ends with its smallest count, or the rule's line number.
+- Each change, rule that's never selected, and missing or broken text gets a line under its
+  language. The line ends with its smallest count, or the rule's line number.
 - A language gets a "borrowed" line just when it has rules and borrows a text that some count needs.
   That line comes after its others, and ends with the base.
-- A language is printed as ready if, and only if, it has rules and a text is found for every message
-  at every count.
+- A language is printed as ready if, and only if, it has rules and a text that isn't broken is
+  found for every message at every count.
 - It exits with 0 if all are ready and 1 if one isn't. If it can't read a file, make the report or
   print it, it exits with 2 or 3.
 
@@ -222,6 +235,8 @@ All of this is only tested, unless it says that it's checked.
 - **One line of a file.** The proofs take as given how a line is read into a rule or a text, what a
   comparison, `and` and `or` mean, and which characters are visible. Generated rules with numbers of
   any size, and generated message files, are compared with models.
+- **Which texts are broken.** The proofs take that as given. It's compared with a model on every
+  text of up to six characters from a small alphabet.
 - **Refusals.** That good files are accepted and bad ones refused, at their first mistake.
 - **The report's words.** The wording of its lines, apart from the endings named above. The order of
   the findings, that each is listed once, and that each borrowed text is counted once. That N and P

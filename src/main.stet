@@ -142,11 +142,12 @@ fn survey_all(all_tables: Map<Text, Table>) -> Map<Text, Survey> {
 
 spec fn can_launch(all_tables: Map<Text, Table>, texts: Catalog) -> Bool {
   (every language in texts.languages() { all_tables.has(language) })
-    and every language, rules in all_tables { report.has_every_text(rules, texts, language) }
+    and every language, rules in all_tables { report.is_fit_for_players(rules, texts, language) }
 }
 
 fn check(all_tables: Map<Text, Table>, texts: Catalog) -> u8 {
-  // It gives 0 just when no player, in any language of either file, could meet a missing message.
+  // It gives 0 just when no player, in any language of either file, could meet a missing or broken
+  // message.
   claim if succeeds {
     result == if can_launch(all_tables, texts) { 0 } else { 1 }
   }

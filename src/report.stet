@@ -29,9 +29,9 @@ fn unselected_line(rules: [Rule], position: Size) -> Text {
 }
 
 fn gap_line(gap: Gap) -> Text {
-  claim result.ends_with(" {gap.count}\n")
+  claim result.starts_with("  {gap.flaw.name} text: "), result.ends_with(" {gap.count}\n")
 
-  "  missing text: {gap.name}.{gap.form.name}, first needed at {gap.count}\n"
+  "  {gap.flaw.name} text: {gap.name}.{gap.form.name}, first needed at {gap.count}\n"
 }
 
 fn loan_line(loan: Loan) -> Text {
@@ -79,9 +79,18 @@ pub spec fn has_every_text(rules: Table, texts: Catalog, language: Str) -> Bool 
   }
 }
 
+// Whether, besides, no count would show them a broken one.
+pub spec fn is_fit_for_players(rules: Table, texts: Catalog, language: Str) -> Bool {
+  has_every_text(rules, texts, language) and every name in texts.names {
+    every count: Count {
+      if texts.text(language, name, rules.form(count)) is some(text) { not catalog.is_broken(text) }
+    }
+  }
+}
+
 fn Verdict.of(language: Str, survey: Survey, texts: Catalog) -> Verdict {
   claim result.language == language
-  claim result.is_ready == has_every_text(survey.versions.after, texts, language)
+  claim result.is_ready == is_fit_for_players(survey.versions.after, texts, language)
   claim result.details == details_of(language, survey, Review.of(survey, texts, language))
 
   findings = Review.of(survey, texts, language)
@@ -93,7 +102,8 @@ fn Verdict.of(language: Str, survey: Survey, texts: Catalog) -> Verdict {
 }
 
 pub spec fn is_launchable(language: Str, surveys: Map<Text, Survey>, texts: Catalog) -> Bool {
-  surveys.get(language) is some(survey) and has_every_text(survey.versions.after, texts, language)
+  surveys.get(language) is some(survey)
+    and is_fit_for_players(survey.versions.after, texts, language)
 }
 
 pub fn Report.of(surveys: Map<Text, Survey>, texts: Catalog) -> Report {

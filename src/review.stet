@@ -5,9 +5,12 @@ import ./regions
 import ./survey { Survey, Versions }
 import ./tables { Table }
 
+// Why a text isn't fit for players. The report lists them in this order, and by these names.
+pub type Flaw = missing | broken
+
 // In both of these, `count` is the smallest one that causes it.
 pub data Change { was: Form, now: Form, count: Count }
-pub data Gap { name: Text, form: Form, count: Count }
+pub data Gap { flaw: Flaw, name: Text, form: Form, count: Count }
 
 // The texts that a regional language borrows, and that some count needs.
 pub data Loan { base: Text, text_count: Int }
@@ -82,9 +85,17 @@ fn find_unselected_rules(survey: Survey) -> List<Size> {
   positions
 }
 
+fn flaw_of(text: Str?) -> Flaw? {
+  claim (result == :missing) == (text is none)
+  claim (result == :broken) == (text is some(given) and catalog.is_broken(given))
+
+  found = text else return :missing
+  if catalog.is_broken(found) { :broken } else { none }
+}
+
 spec fn Gap.is_true_of(self, rules: Table, texts: Catalog, language: Str) -> Bool {
   texts.names.has(@name)
-    and texts.text(language, @name, @form) is none
+    and flaw_of(texts.text(language, @name, @form)) == @flaw
     and rules.form(@count) == @form
     and every count: Count {
       if rules.form(count) == @form { @count <= count }
@@ -99,26 +110,29 @@ fn gaps_in(form: Form, survey: Survey, texts: Catalog, language: Str) -> List<Ga
   claim every gap in result { gap.is_true_of(survey.versions.after, texts, language) }
   claim if survey.first_with(form) is not none {
     every name in texts.names {
-      if texts.text(language, name, form) is none { lists_gap(result, name, form) }
+      if flaw_of(texts.text(language, name, form)) is not none { lists_gap(result, name, form) }
     }
   }
 
   count = survey.first_with(form) else return []
-  texts.names
-    .filter(name => texts.text(language, name, form) is none)
-    .map(name => Gap { name, form, count })
+  texts.names.filter_map(name => Gap {
+    flaw: try flaw_of(texts.text(language, name, form)),
+    name,
+    form,
+    count,
+  })
 }
 
 fn find_gaps(survey: Survey, texts: Catalog, language: Str) -> List<Gap> {
   claim every gap in result { gap.is_true_of(survey.versions.after, texts, language) }
   claim every name in texts.names {
     every count: Count {
-      texts.text(language, name, survey.versions.after.form(count)) is not none
+      flaw_of(texts.text(language, name, survey.versions.after.form(count))) is none
         or lists_gap(result, name, survey.versions.after.form(count))
     }
   }
 
-  Form.all.flat_map(form => gaps_in(form, survey, texts, language))
+  Form.all.flat_map(form => gaps_in(form, survey, texts, language)).sorted_by(gap => Int(gap.flaw))
 }
 
 spec fn is_needed(form: Form, rules: Table) -> Bool {

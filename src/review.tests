@@ -18,7 +18,7 @@ test "changes and unselected rules are listed, but don't hold a language back" {
 
 test "text for a form that nothing selects doesn't fill a gap" {
   review = polish_review("[pl]\ncoins.one = a\ncoins.two = b\ncoins.few = c\ncoins.other = d")
-  expect review.gaps == [Gap { name: "coins", form: :many, count: 0 }]
+  expect review.gaps == [Gap { flaw: :missing, name: "coins", form: :many, count: 0 }]
   expect not review.is_ready()
 }
 
