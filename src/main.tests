@@ -861,3 +861,54 @@ test "a broken placeholder holds a language back, if some count needs it" with s
 
   expect_check(["de", "tr"], messages, CommandResult { exit_code: 1, stdout })
 }
+
+const lost_letter = """
+  [de]
+  coins.one = %d Münze
+  coins.other = %d M\u{fffd}nzen
+
+  [de-CH]
+  coins.one = %02d Rappen
+  coins.other = %d Rappen
+
+  [de-LU]
+  coins.other = %d Münzen
+
+  """
+
+test "a lost letter holds back its language, and any that borrows the text" with scenarios {
+  stdout = """
+    de: not ready
+      counts 0 to 2 cover every case (period 1)
+      broken text: coins.other, first needed at 0
+    de-AT: not ready
+      counts 0 to 2 cover every case (period 1)
+      new: the old module doesn't know de-AT
+      broken text: coins.other, first needed at 0
+      borrowed: 2 texts from de
+    de-CH: not ready
+      counts 0 to 2 cover every case (period 1)
+      new: the old module doesn't know de-CH
+      broken text: coins.one, first needed at 1
+    de-LU: ready
+      counts 0 to 2 cover every case (period 1)
+      new: the old module doesn't know de-LU
+      borrowed: 1 text from de
+    1 of 4 languages ready
+
+    """
+
+  expect_check(["de", "de-AT", "de-CH", "de-LU"], lost_letter, CommandResult {
+    exit_code: 1,
+    stdout,
+  })
+}
+
+test "say shows a broken text, which wins over the base's" with scenarios {
+  expect_outcome(
+    "say rules messages de-CH coins 1 5",
+    "[de-CH]\n{english_rules}",
+    lost_letter,
+    CommandResult { stdout: "%02d Rappen\n5 Rappen\n" },
+  )
+}
