@@ -64,6 +64,22 @@ test "every text of up to six of these characters is judged as the model does" {
   }
 }
 
+test "a text is broken if any of its bytes couldn't be decoded" (
+  before: Text,
+  bytes: List<u8>,
+  after: Text,
+) {
+  saved = concat([before, bytes, after])
+  if saved.utf8() is none { expect is_broken(saved.utf8_lossy()) }
+}
+
+test "no character but the mark of a lost letter breaks a text by itself" {
+  for code in 0..=0x10ffff {
+    char = Char.of(u32(code)) else continue
+    expect (code, is_broken("{char}")) == (code, code == 0xfffd)
+  }
+}
+
 test "a regional language borrows just the texts that it lacks" {
   own = each("", "[en-GB]", "[en-GB]\na.one =", "[en-GB]\na.one = \u{200b}", "[en-GB]\na.two = c")
   expect parse("[en]\na.one = color\n{own}").text("en-GB", "a", :one) == "color"

@@ -105,10 +105,11 @@ data Hole { message: Message, form: Form, is_left_out: Bool }
 type Holes = List<Hole> where it.size <= 8
 
 // The filling leaves these as they are, and no other part of a text has them.
-table Damage | text: Str {
-  string     | "%S"
-  padded     | "%02d"
-  positional | "%1$d"
+table Damage  | text: Str {
+  string      | "%S"
+  padded      | "%02d"
+  positional  | "%1$d"
+  lost_letter | "\u{fffd}"
 }
 
 pub fn has_damage(text: Str) -> Bool { Damage.all.any(damage => text.contains(damage.text)) }
