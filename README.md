@@ -64,6 +64,8 @@ each.
   `%%` is followed by an ASCII letter, at once or after only ASCII digits and `$` signs. So `%s`,
   `%D`, `%ld`, `%02d` and `%1$d` are broken. `100% sicher`, `%50 indirim`, `%%s` and a text with no
   `%d` aren't. **That can't catch every slip,** such as `% d`.
+- A text is also broken if it has the replacement character, U+FFFD, which a save in the wrong
+  encoding can leave in place of a letter. **Other garbling, such as `MÃ¼nzen`, isn't caught.**
 - A broken text isn't missing. It still wins over the base's, and counts in the "borrowed" line if
   it's borrowed. `say`, `export` and `import` treat it like any other, so that it can be seen and
   mended.
@@ -236,7 +238,8 @@ All of this is only tested, unless it says that it's checked.
   comparison, `and` and `or` mean, and which characters are visible. Generated rules with numbers of
   any size, and generated message files, are compared with models.
 - **Which texts are broken.** The proofs take that as given. It's compared with a model on every
-  text of up to six characters from a small alphabet.
+  text of up to six characters from a small alphabet, and tried on each character of Unicode and on
+  generated bytes that aren't UTF-8.
 - **Refusals.** That good files are accepted and bad ones refused, at their first mistake.
 - **The report's words.** The wording of its lines, apart from the endings named above. The order of
   the findings, that each is listed once, and that each borrowed text is counted once. That N and P

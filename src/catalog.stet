@@ -34,7 +34,7 @@ pub fn is_visible(text: Str) -> Bool { text.chars.any(draws) }
 const width_or_position = ascii_set("0123456789$")
 
 // Whether the text has something like `%s` or `%1$d`, which the old module would show unfilled.
-pub fn is_broken(text: Str) -> Bool {
+fn has_broken_placeholder(text: Str) -> Bool {
   bytes = text.bytes
   var at = 0
   while bytes[at..].find('%') is some(distance) {
@@ -48,6 +48,9 @@ pub fn is_broken(text: Str) -> Bool {
 
   false
 }
+
+// A save in the wrong encoding leaves the replacement character where it lost a letter.
+pub fn is_broken(text: Str) -> Bool { has_broken_placeholder(text) or text.contains("\u{fffd}") }
 
 // What the file gives for the form, which may be blank.
 spec fn Translation.given(self, name: Str, form: Form) -> Text? {
