@@ -912,3 +912,22 @@ test "say shows a broken text, which wins over the base's" with scenarios {
     CommandResult { stdout: "%02d Rappen\n5 Rappen\n" },
   )
 }
+
+test "import skips a fuzzy entry, unless its flag is a whole obsolete entry's" with scenarios {
+  var messages = "[en]\n", po = po_header("de", 2, "(n != 1)")
+  for (noun, comments, singular, plural) in [
+    ("coin", "#, fuzzy\n#~", "Taler", "Taler"),
+    ("key", "#, fuzzy\n#~ msgstr[1] \"%d Noten\"", "Taste", "Tasten"),
+    ("gem", "#! c-format, fuzzy", "Perle", "Perlen"),
+    ("star", "#, fuzzy\n#~ msgid \"%d sun\"", "Star", "Stars"),
+    ("map", "#, fuzzy\n#~ msgid \"Quit\"\n#~ msgstr \"Ende\"\n", "Karte", "Karten"),
+  ] {
+    messages += "{noun}s.one = %d {noun}\n{noun}s.other = %d {noun}s\n"
+    po += "\n{comments}"
+    po += po_entry("{noun}s", "%d {noun}", "%d {noun}s", ["%d {singular}", "%d {plural}"])
+  }
+
+  messages += "\n[de]\ncoins.one = %d Münze\ncoins.other = %d Münzen\n"
+  stdout = messages + "maps.one = %d Karte\nmaps.other = %d Karten\n"
+  expect_import("de", english_rules, messages, po, CommandResult { stdout })
+}
