@@ -50,6 +50,9 @@ None.
   refused at the smallest count that clashes or gets too high a slot.
 - A header is read even if it's fuzzy, and its charset is ignored. A second header, Language or
   Plural-Forms is refused.
+- In `#~` lines, a msgid or msgstr only counts if a string follows it and no prose comes before it
+  on its line. Other comments may stand between the two, but a fuzzy flag there belongs to the next
+  entry. Nothing in those lines is refused.
 - In Plural-Forms, the number may be on either side of a comparison. A bare `n`, remainder or number
   isn't a condition. Numbers are decimal, and at most the largest count. Nesting of more than 1,000
   levels is refused, but a chain of `&&`, `||` or `?:` may be of any length.

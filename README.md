@@ -125,6 +125,9 @@ its line, and new ones follow the section's last text line. Every other line sta
   refused with "disagrees with the rules, first at N".
 - Fuzzy and obsolete entries are skipped, and so are blank or invisible texts, and any slot that no
   count gets. An entry whose msgctxt isn't one of your messages is skipped with a warning.
+- A flag may follow `#,` or, as in older files, `#!`. It belongs to the next entry, live or
+  obsolete. `#~` lines only make an obsolete entry if they give a msgid and then a msgstr, plain or
+  numbered. Others are just comments.
 - An entry is out of date if its msgid, or its msgid_plural if it has one, isn't exactly one of that
   message's visible texts, in any section and for any form of the message file. It's skipped with a
   warning, unless it's fuzzy too. The other entries are imported, and the exit code is 0.

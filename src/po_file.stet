@@ -143,20 +143,58 @@ fn parse_entry(edit scanner: Scanner, lines: LineIndex, is_fuzzy: Bool) -> Entry
   }
 }
 
-// Skips the comments above an entry, and returns whether they flag it as fuzzy.
-fn parse_comments(edit scanner: Scanner) -> Bool {
-  var is_fuzzy = false
-  while scanner.eat_token("#") {
-    comment = scanner.eat_until('\n')
-    if comment.starts_with(",") and comment.split_in(flag_separators).has("fuzzy") {
-      is_fuzzy = true
-    }
-
-    // The flags so far were an obsolete entry's.
-    if comment.starts_with("~") and not comment.starts_with("~|") { is_fuzzy = false }
+// Reads a keyword, and a msgstr's number if it has one. Returns none at any other word.
+fn parse_keyword(edit scanner: Scanner) -> Str? {
+  word = scanner.eat_word(keyword_letters)
+  if word == "msgstr" and scanner.eat_token("[") {
+    if scanner.eat_word(digits).is_empty() or not scanner.eat_token("]") { return none }
   }
 
-  is_fuzzy
+  if word is "msgctxt" | "msgid" | "msgid_plural" | "msgstr" { word } else { none }
+}
+
+// Whether these lines, each without its `#~`, give a msgid and then a msgstr. Nothing in them is
+// refused: where a line stops making sense, the rest of it is just a comment.
+fn has_obsolete_entry(lines: [Str]) -> Bool {
+  var keyword: Str? = none, has_id = false
+  for line in lines {
+    var scanner = scan.new(line), unused = List<u8>()
+    while scanner.skip_to_token() is not none {
+      if scanner.eat("\"") {
+        if keyword == "msgstr" and has_id { return true }
+        if keyword == "msgid" { has_id = true }
+        parse_string(edit scanner, edit unused) catch _ { break }
+      } else {
+        keyword = parse_keyword(edit scanner)
+        if keyword is none { break }
+      }
+    }
+  }
+
+  false
+}
+
+// Older tools wrote flags after `#!`.
+fn is_fuzzy_flag(comment: Str) -> Bool {
+  flags = comment.strip_prefix(",") else comment.strip_prefix("!") else return false
+  flags.split_in(flag_separators).has("fuzzy")
+}
+
+// Skips the comments above an entry, and returns whether they flag it as fuzzy. A flag belongs to
+// the next entry, which may be an obsolete one among those comments.
+fn parse_comments(edit scanner: Scanner) -> Bool {
+  var is_flagged = false, below_flag = List<Str>()
+  while scanner.eat_token("#") {
+    comment = scanner.eat_until('\n')
+    if is_fuzzy_flag(comment) {
+      is_flagged = true
+      below_flag.clear()
+    } else if is_flagged and comment.strip_prefix("~") is some(line) {
+      below_flag.push(line)
+    }
+  }
+
+  is_flagged and not has_obsolete_entry(below_flag)
 }
 
 pub fn parse(file: Str) -> List<Entry> {

@@ -116,6 +116,11 @@ test "a flag belongs to the next entry, among any comments" (comments: List<Comm
   expect_flags_belong(comments)
 }
 
+test "a line that only starts like an obsolete msgstr doesn't take the flag" {
+  line = each("msgstr", "msgstr was \"a\"", "msgstr[] \"a\"", "msgstr[1 \"a\"", "msgstrs \"a\"")
+  expect parse("#, fuzzy\n#~ msgid \"a\"\n#~ {line}\nmsgid \"b\" msgstr \"\"")[0].is_fuzzy
+}
+
 test "a text's lines are numbered by where they start" {
   lines = parse("msgid \"\"\nmsgstr \"\"\n\"a\\nb\"\n\"c\\n\"\n\"d\"")[0].texts[0].lines()
   expect lines.map(line => (line.number, line.text)) == [(3, "a"), (3, "bc"), (5, "d")]
@@ -131,6 +136,8 @@ table Token   | text: Str {
   quote       | `"`
   backslash   | `\`
   comment     | "#"
+  flag        | "#, fuzzy\n"
+  obsolete    | "#~"
   line_break  | "\n"
   letter      | "ż"
 }
