@@ -931,3 +931,21 @@ test "import skips a fuzzy entry, unless its flag is a whole obsolete entry's" w
   stdout = messages + "maps.one = %d Karte\nmaps.other = %d Karten\n"
   expect_import("de", english_rules, messages, po, CommandResult { stdout })
 }
+
+test "import accepts a Plural-Forms that ends in two semicolons, but no more formula"
+    with scenarios {
+  section = "[ro]\ncoins.one = %d monedă\ncoins.few = %d monede\ncoins.other = %d de monede\n"
+  (ending, expected) = each(
+    (";;", CommandResult { stdout: "{english_coins}\n{section}" }),
+    (";; n>1", refusal(2, `in.po:5: Plural-Forms: expected the end of the formula before "n>1"`)),
+  )
+  formula = "(n==1 ? 0 : (n==0 || (n%100 > 0 && n%100 < 20)) ? 1 : 2)"
+  expect_import(
+    "ro",
+    "one: n = 1\nfew: n = 0 or n % 100 = 1..19\nother: otherwise\n",
+    english_coins,
+    coins_po("ro", formula, ["%d monedă", "%d monede", "%d de monede"])
+      .replace("2);", "2){ending}"),
+    expected,
+  )
+}
