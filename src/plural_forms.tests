@@ -36,6 +36,26 @@ test "spaces and the last semicolon are optional" {
     == "nplurals=2; plural=n!=1;"
 }
 
+table Trailer | text: Str  | is_allowed: Bool {
+  semicolon   | ";"        | true
+  space       | " "        | true
+  number      | "1"        | false
+  comma       | ","        | false
+  field       | "plural=0" | false
+}
+
+test "just semicolons and spaces may follow the formula, in any number" (trailers: List<Trailer>) {
+  allowed = trailers.filter(trailer => trailer.is_allowed)
+  for ending in [allowed, trailers] {
+    text = "nplurals=2; plural=(n!=1)" + ending.map(trailer => trailer.text).join("")
+    if ending.all(trailer => trailer.is_allowed) {
+      expect parse(text).text() == "nplurals=2; plural=n!=1;"
+    } else {
+      expect parse(text) fails scan.ParseError { .. }
+    }
+  }
+}
+
 test "a number may be on either side of a comparison" {
   for (plain, swapped, slots) in [
     ("n == 2", "2 == n", "001000"),
