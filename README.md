@@ -122,7 +122,8 @@ its line, and new ones follow the section's last text line. Every other line sta
 - Slots are matched to forms by the counts that they serve, so a tool may reword Plural-Forms and
   reorder them. It may compare `n` or `n % NUMBER` with a number, and use `!`, `&&`, `||`, `?:` and
   parentheses. If two counts share a slot but not a form, or a form but not a slot, the file is
-  refused with "disagrees with the rules, first at N".
+  refused with "disagrees with the rules, first at N". Any number of semicolons and spaces may
+  follow the formula, but nothing else.
 - Fuzzy and obsolete entries are skipped, and so are blank or invisible texts, and any slot that no
   count gets. An entry whose msgctxt isn't one of your messages is skipped with a warning.
 - A flag may follow `#,` or, as in older files, `#!`. It belongs to the next entry, live or

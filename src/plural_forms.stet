@@ -175,7 +175,7 @@ pub fn parse(text: Str) -> PluralForms {
     fail scanner.error("the formula is nested too deeply")
   }
 
-  _ = scanner.eat_token(";")
+  while scanner.eat_token(";") {}
   if scanner.skip_to_token() is not none { fail unexpected(scanner, "the end of the formula") }
   PluralForms { slot_count, formula: as_outcome(term, scanner) }
 }
