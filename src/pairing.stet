@@ -141,6 +141,7 @@ pub fn Choosers.pair(self) -> Map<Form, Count> {
   cover = @pattern().cover()
   var slots = Map<Form, Count>()
   for at, range in cover.ranges {
+    // Every count up to the last range's end is paired, including those that were never tried.
     invariant @are_paired_below(end_of(cover.ranges[..at]), slots)
 
     // Nothing new can happen on the way to this range, so the first clash that's met is the
