@@ -130,12 +130,12 @@ its line, and new ones follow the section's last text line. Every other line sta
   obsolete. `#~` lines only make an obsolete entry if they give a msgid and then a msgstr, plain or
   numbered. Others are just comments.
 - An entry is out of date if its msgid, or its msgid_plural if it has one, isn't exactly one of that
-  message's visible texts, in any section and for any form of the message file. It's skipped with a
-  warning, unless it's fuzzy too. The other entries are imported, and the exit code is 0.
+  message's visible texts, in any section and for any form of the message file. It's skipped, with a
+  warning if it isn't fuzzy too. The other entries are imported, and the exit code is 0.
 - **That can't catch every stale text.** An old source text passes if another section, or another
   form, still has it. And your own edits to a translation while its PO file is out aren't seen, so
   importing that file undoes them.
-- It also refuses bad syntax, a missing or wrong Language, a missing Plural-Forms, a slot of
+- `import` also refuses bad syntax, a missing or wrong Language, a missing Plural-Forms, a slot of
   nplurals or more, a second entry for a message, an entry without nplurals texts, and a text with a
   line break or another control character but a tab. Each refusal names the PO file and the line.
 
@@ -148,8 +148,8 @@ These are settled, and are meant to stay as they are.
   check one language alone, but a forgotten language can't fail the check.
 - A number may have leading zeros. So `n = 1,000` is the list of 1 and 0, as in CLDR, and not a
   thousand.
-- `import` doesn't copy a text that's the same as the borrowed one. To keep such a text when the base
-  changes, add it to the regional section by hand.
+- `import` doesn't copy a text that's the same as the borrowed one. To keep such a text when the
+  base changes, add it to the regional section by hand.
 - A divisor above a billion is allowed. You get a warning, and the command carries on, though
   `n % 1000000000000` takes hours and a longer period may never finish.
 - A line break at either end of a PO text is refused, just like one in the middle, and isn't dropped
