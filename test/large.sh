@@ -43,6 +43,13 @@ test "$code" = 1
 expect_line out '  missing text: message50000.other, first needed at 0'
 expect_line out '  borrowed: 99999 texts from ru'
 
+sed s/%d/%s/ messages > broken
+code=0
+"$PROGRAM" check rules broken > out || code=$?
+test "$code" = 1
+expect_line out '  borrowed: 99999 texts from ru'
+test "$(grep -c 'broken text' out)" = 99999
+
 # The period is short enough by itself, but it's tried again after each far threshold.
 cat > rules <<END
 [ja]
