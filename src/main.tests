@@ -154,8 +154,7 @@ test "a language is ready just when say has all of its texts, and none is broken
 ) with scenarios {
   game = each(drawn_game, drawn_game.as_family())
 
-  // The first 320 counts have every case of the model's rules.
-  counts = List.filled_by(320, n => Count(n)) + drawn + [max_count]
+  counts = model.covering_counts + drawn + [max_count]
   operands = counts.map(count => "{count}").join(" ")
   with_game(game, () => {
     verdicts = run_command("check rules messages").stdout.lines().map(line => "{line}")
@@ -532,7 +531,7 @@ test "after an import, each count says the text that the PO file gives it" (
   language: ModelLanguage,
   far: Count,
 ) with scenarios {
-  counts = List.filled_by(320, n => Count(n)) + [far, max_count]
+  counts = model.covering_counts + [far, max_count]
   with_example(() => {
     write_file("rules", english + "[xx]\n{language.rule_lines()}")
     write_file("messages", english_coins)

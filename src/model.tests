@@ -12,8 +12,11 @@ pub fn refusal(exit_code: u8, message: Str) -> CommandResult {
   CommandResult { exit_code, stderr: "plurals: {message}\n" }
 }
 
-// The largest threshold is 15 and the longest period is 300, so these go through each case three
-// times.
+// The model's largest threshold is 15 and its longest period is 300, so these counts have every
+// case of its rules.
+pub const covering_counts: List<Count> = List.filled_by(320, n => Count(n))
+
+// The model itself goes through each case three times, to find a slot's three smallest counts.
 const model_counts = 1000
 
 type Small = Int where 0 <= it <= 12

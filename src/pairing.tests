@@ -56,8 +56,7 @@ test "pairing agrees with comparing every two counts" (ours: ModelLanguage, othe
     },
   }
 
-  // The first 320 counts have every case of the model's rules.
-  chosen = List.filled_by(320, n => (ours.form(n), theirs.form(n)))
+  chosen = model.covering_counts.map(n => (ours.form(n), theirs.form(n)))
   for n, (form, slot) in chosen {
     if chosen[..n].any(((its_form, its_slot)) => (its_form == form) != (its_slot == slot)) {
       expect choosers.pair() fails Disagreement.clash(count) and count == n
