@@ -1,6 +1,7 @@
 // These tests run the real main, and the real C module, on a simulated machine.
 import server/scenarios { CommandResult, run_command, write_file }
 import ./model { Message, ModelGame, ModelLanguage, refusal }
+import ./samples { coins_po, english_coins, english_rules, like_english, po_entry, po_with }
 
 const example_rules: [u8] = embed "../example/rules.txt"
 const example_messages: [u8] = embed "../example/messages.txt"
@@ -173,13 +174,10 @@ test "a language is ready just when say has all of its texts, and none is broken
   })
 }
 
-const english = "[en]\none: n = 1\nother: otherwise\n\n"
-const english_coins = "[en]\ncoins.one = %d coin\ncoins.other = %d coins\n"
-
 // Runs a command on files named rules and messages. English rules are added to those given.
 fn expect_outcome(command: Str, rules: Str, messages: Str, expected: CommandResult) {
   with_example(() => {
-    write_file("rules", english + rules)
+    write_file("rules", like_english(["en"]) + rules)
     write_file("messages", messages)
     expect run_command(command) == expected
   })
@@ -275,7 +273,7 @@ test "export refuses divisors that never line up" with scenarios {
 
 fn expect_import(language: Str, rules: Str, messages: Str, po: Str, expected: CommandResult) {
   with_example(() => {
-    write_file("rules", english + "[{language}]\n{rules}")
+    write_file("rules", like_english(["en"]) + "[{language}]\n{rules}")
     write_file("messages", messages)
     write_file("in.po", po)
     expect run_command("import rules messages {language} in.po") == expected
@@ -380,29 +378,6 @@ test "import takes a PO file as a translator's tool has rewritten it" with scena
   expect_import("pl", rules, messages, po, CommandResult { stdout, stderr })
 }
 
-fn po_header(language: Str, slot_count: Int, formula: Str) -> Text {
-  """
-    msgid ""
-    msgstr ""
-    "Language: {language}\\n"
-    "Content-Type: text/plain; charset=UTF-8\\n"
-    "Plural-Forms: nplurals={slot_count}; plural={formula};\\n"
-
-    """
-}
-
-// It starts with a blank line.
-fn po_entry(name: Str, id: Str, plural_id: Str, texts: [Str]) -> Text {
-  var entry = "\nmsgctxt \"{name}\"\nmsgid \"{id}\"\nmsgid_plural \"{plural_id}\"\n"
-  for slot, text in texts { entry += "msgstr[{slot}] \"{text}\"\n" }
-  entry
-}
-
-// A PO file whose Plural-Forms is on line 5, and whose texts start on line 10.
-fn coins_po(language: Str, formula: Str, texts: [Str]) -> Text {
-  po_header(language, texts.size, formula) + po_entry("coins", "%d coin", "%d coins", texts)
-}
-
 test "import matches reordered slots, and adds a section" with scenarios {
   formula = "(n%10==1 && n%100!=11 ? 0 : n != 0 ? 1 : 2)"
   section = "[lv]\ncoins.zero = %d monētu\ncoins.one = %d monēta\ncoins.other = %d monētas\n"
@@ -476,13 +451,7 @@ test "import's other refusals name the PO file and the line" with scenarios {
       "5: de: the divisors' least common multiple is above the largest count",
     ),
   )
-  expect_import(
-    "de",
-    "one: n = 1\nother: otherwise",
-    english_coins,
-    po,
-    refusal(2, "in.po:{message}"),
-  )
+  expect_import("de", english_rules, english_coins, po, refusal(2, "in.po:{message}"))
 }
 
 test "import refuses a language without rules" with scenarios {
@@ -516,7 +485,7 @@ test "any text that a message file can hold survives the trip" (drawn: Text) wit
   text = "\\{drawn.chars.filter(char => not sections.is_control(char)).map(char => "{char}").join("")}\t\"\\n"
   messages = "\u{feff}[de]\r\n coins.other={text}\t\r\ncoins.one=\u{200b}\n{english_coins}# end"
   with_example(() => {
-    write_file("rules", english + "[de]\none: n = 1\nother: otherwise")
+    write_file("rules", like_english(["en", "de"]))
     write_file("messages", messages)
     write_file("in.po", run_command("export rules messages en de").stdout)
     expect run_command("import rules messages de in.po") == CommandResult { stdout: messages }
@@ -533,7 +502,7 @@ test "after an import, each count says the text that the PO file gives it" (
 ) with scenarios {
   counts = model.covering_counts + [far, max_count]
   with_example(() => {
-    write_file("rules", english + "[xx]\n{language.rule_lines()}")
+    write_file("rules", like_english(["en"]) + "[xx]\n{language.rule_lines()}")
     write_file("messages", english_coins)
     var po = run_command("export rules messages en xx").stdout
     for number, (form, _) in language.slots() {
@@ -549,8 +518,6 @@ test "after an import, each count says the text that the PO file gives it" (
   })
 }
 
-const british = "[en-GB]\none: n = 1\nother: otherwise\n"
-
 test "say borrows a text that a regional language leaves blank" with scenarios {
   messages = """
     [en]
@@ -563,14 +530,19 @@ test "say borrows a text that a regional language leaves blank" with scenarios {
     """
 
   stdout = "Armour of the first rank\nRank 2\n"
-  expect_outcome("say rules messages en-GB rank 1 2", british, messages, CommandResult { stdout })
+  expect_outcome(
+    "say rules messages en-GB rank 1 2",
+    like_english(["en-GB"]),
+    messages,
+    CommandResult { stdout },
+  )
 }
 
 test "a regional language needs no section, and its own rules choose the form" with scenarios {
   base_rules = each("[pt]\none: n = 0..1\nother: otherwise\n\n", "")
   expect_outcome(
     "say rules messages pt-PT coins 0 1 2",
-    base_rules + "[pt-PT]\none: n = 1\nother: otherwise\n",
+    base_rules + like_english(["pt-PT"]),
     "[pt]\ncoins.one = %d moeda\ncoins.other = %d moedas\n",
     CommandResult { stdout: "0 moedas\n1 moeda\n2 moedas\n" },
   )
@@ -615,25 +587,16 @@ test "check counts just the borrowed texts that some count needs" with scenarios
 
     """
 
-  expect_outcome("check rules messages", british, messages, CommandResult { stdout })
+  expect_outcome("check rules messages", like_english(["en-GB"]), messages, CommandResult {
+    stdout,
+  })
 }
 
 test "check's borrowed line comes last, and only for a regional language with rules"
     with scenarios {
-  rules = """
-    [es]
-    one: n = 1
-    other: otherwise
-
-    [es_419]
-    one: n = 1
-    many: n % 1000000 = 0 and n != 0
-    other: otherwise
-
-    [es-mx]
-    one: n = 1
-    other: otherwise
-    """
+  rules = like_english(["es"])
+    + "[es_419]\none: n = 1\nmany: n % 1000000 = 0 and n != 0\nother: otherwise\n\n"
+    + like_english(["es-mx"])
 
   messages = """
     [es]
@@ -721,7 +684,7 @@ test "export shows borrowed texts, in the slots and for the source" with scenari
 
     """
 
-  rules = british + "[zh-SG]\nother: otherwise\n"
+  rules = like_english(["en-GB"]) + "[zh-SG]\nother: otherwise\n"
   expect_outcome("export rules messages en-GB zh-SG", rules, messages, CommandResult { stdout })
 }
 
@@ -750,7 +713,7 @@ test "import puts a regional language's texts into a section of its own" with sc
     """
 
   stdout = "{messages}\n[en-GB]\ncolors.one = %d colour\ncolors.other = %d colours\n"
-  expect_import("en-GB", "one: n = 1\nother: otherwise", messages, po, CommandResult { stdout })
+  expect_import("en-GB", english_rules, messages, po, CommandResult { stdout })
 }
 
 test "import doesn't copy a borrowed text, but replaces an own one even with the base's"
@@ -763,14 +726,12 @@ test "import doesn't copy a borrowed text, but replaces an own one even with the
   )
   expect_import(
     "en-GB",
-    "one: n = 1\nother: otherwise",
+    english_rules,
     english_coins + before,
     coins_po("en-GB", "n != 1", ["%d coin", "%d pence"]),
     CommandResult { stdout: english_coins + after },
   )
 }
-
-const english_rules = "one: n = 1\nother: otherwise"
 
 fn out_of_date(line_number: Int, name: Str) -> Text {
   "plurals: in.po:{line_number}: skipped, as the entry for {name} is out of date\n"
@@ -805,9 +766,11 @@ test "import skips the translations of old sentences, and takes the rest" with s
 
     """
 
-  po = coins_po("de", "(n != 1)", ["%d Taler", "%d Taler"])
-    + po_entry("keys", "%d key", "%d keys", ["%d Schlüssel", "%d Schlüssel"])
-    + po_entry("lives", "%d life", "%d lives", ["%d Leben", "%s Leben"])
+  po = po_with("de", 2, "(n != 1)", [
+    po_entry("coins", "%d coin", "%d coins", ["%d Taler", "%d Taler"]),
+    po_entry("keys", "%d key", "%d keys", ["%d Schlüssel", "%d Schlüssel"]),
+    po_entry("lives", "%d life", "%d lives", ["%d Leben", "%s Leben"]),
+  ])
   expect_import("de", english_rules, messages, po, CommandResult {
     stdout: messages + "lives.one = %d Leben\nlives.other = %s Leben\n",
     stderr: out_of_date(7, "coins") + out_of_date(13, "keys"),
@@ -817,7 +780,7 @@ test "import skips the translations of old sentences, and takes the rest" with s
 // Each language has the same rules as English.
 fn expect_check(languages: [Str], messages: Str, expected: CommandResult) {
   with_example(() => {
-    write_file("rules", languages.map(language => "[{language}]\n{english_rules}\n").join("\n"))
+    write_file("rules", like_english(languages))
     write_file("messages", messages)
     expect run_command("check rules messages") == expected
   })
@@ -906,14 +869,14 @@ test "a lost letter holds back its language, and any that borrows the text" with
 test "say shows a broken text, which wins over the base's" with scenarios {
   expect_outcome(
     "say rules messages de-CH coins 1 5",
-    "[de-CH]\n{english_rules}",
+    like_english(["de-CH"]),
     lost_letter,
     CommandResult { stdout: "%02d Rappen\n5 Rappen\n" },
   )
 }
 
 test "import skips a fuzzy entry, unless its flag is a whole obsolete entry's" with scenarios {
-  var messages = "[en]\n", po = po_header("de", 2, "(n != 1)")
+  var messages = "[en]\n", po = po_with("de", 2, "(n != 1)", [])
   for (noun, comments, singular, plural) in [
     ("coin", "#, fuzzy\n#~", "Taler", "Taler"),
     ("key", "#, fuzzy\n#~ msgstr[1] \"%d Noten\"", "Taste", "Tasten"),
@@ -922,7 +885,7 @@ test "import skips a fuzzy entry, unless its flag is a whole obsolete entry's" w
     ("map", "#, fuzzy\n#~ msgid \"Quit\"\n#~ msgstr \"Ende\"\n", "Karte", "Karten"),
   ] {
     messages += "{noun}s.one = %d {noun}\n{noun}s.other = %d {noun}s\n"
-    po += "\n{comments}"
+    po += "\n{comments}\n"
     po += po_entry("{noun}s", "%d {noun}", "%d {noun}s", ["%d {singular}", "%d {plural}"])
   }
 

@@ -1,5 +1,6 @@
 import ./formulas { Formula }
 import ./model { ModelLanguage }
+import ./samples { english_rules }
 
 fn pair(rules: Str, slot_count: Count, formula: Str) -> Map<Form, Count> {
   Choosers {
@@ -8,22 +9,23 @@ fn pair(rules: Str, slot_count: Count, formula: Str) -> Map<Form, Count> {
   }.pair()
 }
 
-const english = "one: n = 1\nother: otherwise"
-
 test "slots may be in any order, and one that no count gets is ignored" {
-  expect pair(english, 4, "n==1 ? 3 : n==1 ? 1 : 0") == Map.of_pairs([(:one, 3), (:other, 0)])
+  expect pair(english_rules, 4, "n==1 ? 3 : n==1 ? 1 : 0") == Map.of_pairs([(:one, 3), (:other, 0)])
 }
 
-test "a slot can't serve two forms" { expect pair(english, 2, "n>1") fails :clash(1) }
+test "a slot can't serve two forms" { expect pair(english_rules, 2, "n>1") fails :clash(1) }
 
-test "a form can't have two slots" { expect pair(english, 3, "n==7 ? 2 : n!=1") fails :clash(7) }
+test "a form can't have two slots" {
+  expect pair(english_rules, 3, "n==7 ? 2 : n!=1") fails :clash(7)
+}
 
 test "a clash is found however far away it is" (far: Count) {
   if far >= 2 {
-    expect pair(english, 2, "n==1 || n=={far}") fails Disagreement.clash(count) and count == far
+    expect pair(english_rules, 2, "n==1 || n=={far}") fails Disagreement.clash(count)
+      and count == far
   }
 
-  expect pair(english, 2, "n==1 || n>{max_count - 1}") fails :clash(max_count)
+  expect pair(english_rules, 2, "n==1 || n>{max_count - 1}") fails :clash(max_count)
 }
 
 test "a clash that needs both sides' divisors to line up is found" {
@@ -35,9 +37,9 @@ test "a clash that needs both sides' divisors to line up is found" {
 }
 
 test "a slot has to be below nplurals, but only if some count gets it" {
-  expect pair(english, 2, "n==1 ? 2 : 0") fails :slot_too_high(1)
+  expect pair(english_rules, 2, "n==1 ? 2 : 0") fails :slot_too_high(1)
   expect pair("other: otherwise", 0, "0") fails :slot_too_high(0)
-  expect pair(english, 2, "n%10==10 ? 7 : n!=1").size == 2
+  expect pair(english_rules, 2, "n%10==10 ? 7 : n!=1").size == 2
 }
 
 test "the two sides' divisors may be too long together" {

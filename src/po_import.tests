@@ -1,19 +1,15 @@
+import ./samples { po_entry, po_header }
+
 const language_field = `"Language: pt_BR\n"`
 const plural_field = `"Plural-Forms: nplurals=3; plural=n==1 ? 2 : 0;\n"`
 
-fn header(fields: [Str]) -> Text { "msgid \"\"\nmsgstr \"\"\n{fields.join("\n")}\n" }
-
 // The header takes up the first four lines.
 fn delivery(entries: Str) -> Delivery {
-  parse(header([language_field, plural_field]) + entries, "pt-BR")
+  parse(po_header([language_field, plural_field]) + entries, "pt-BR")
 }
 
-// The texts start on the entry's fourth line.
-fn entry(name: Str, texts: [Str]) -> Text {
-  var lines = "msgctxt \"{name}\"\nmsgid \"a\"\nmsgid_plural \"b\"\n"
-  for slot, text in texts { lines += "msgstr[{slot}] \"{text}\"\n" }
-  lines
-}
+// Its sentences are those that `wordings` has for each message.
+fn entry(name: Str, texts: [Str]) -> Text { po_entry(name, "a", "b", texts) }
 
 fn outdated(entries: Str) -> Text { entries.replace(`msgid "a"`, `msgid "old"`) }
 
@@ -28,7 +24,7 @@ fn taken(entries: Str) -> List<Text> {
 }
 
 test "a header is read even if it's fuzzy, or isn't first, and its other fields are ignored" {
-  fields = header([`"Language-Team: pl\n"`, plural_field, `"X-Language: de\nlanguage:pt-BR"`])
+  fields = po_header([`"Language-Team: pl\n"`, plural_field, `"X-Language: de\nlanguage:pt-BR"`])
   parsed = parse("{entry("coins", ["a"])}#, fuzzy\n{fields}", each("pt-BR", "pt_BR"))
   expect parsed.plural_forms.slot_count == 3 and parsed.plural_forms_line == 9
   expect parsed.entries.size == 1
@@ -38,15 +34,15 @@ test "a header needs one Language, which is ours, and one Plural-Forms" {
   (file, line_number) = each(
     (Text(""), 1),
     (entry("coins", ["a"]), 1),
-    ("\n" + header([plural_field]), 2),
-    ("\n" + header([language_field]), 2),
-    (header([plural_field, `"Language: pt\n"`]), 4),
-    (header([plural_field, `"Language: pt_br\n"`]), 4),
-    (header([plural_field, `"Language: \n"`]), 4),
-    (header([language_field, plural_field, language_field]), 5),
-    (header([language_field, plural_field, plural_field]), 5),
-    (header([language_field, `"Plural-Forms: nplurals=2; "`, `"plural=n+1;\n"`]), 4),
-    (header([language_field, plural_field]).repeat(2), 5),
+    ("\n" + po_header([plural_field]), 2),
+    ("\n" + po_header([language_field]), 2),
+    (po_header([plural_field, `"Language: pt\n"`]), 4),
+    (po_header([plural_field, `"Language: pt_br\n"`]), 4),
+    (po_header([plural_field, `"Language: \n"`]), 4),
+    (po_header([language_field, plural_field, language_field]), 5),
+    (po_header([language_field, plural_field, plural_field]), 5),
+    (po_header([language_field, `"Plural-Forms: nplurals=2; "`, `"plural=n+1;\n"`]), 4),
+    (po_header([language_field, plural_field]).repeat(2), 5),
   )
   expect parse(file, "pt-BR") fails Mistake(found) and found.line_number == line_number
 }
@@ -130,7 +126,7 @@ test "an entry is taken, or else warned of, by whether its message still has its
   }
 
   ours = catalog.parse(file).wordings()
-  fields = header([language_field, `"Plural-Forms: nplurals=1; plural=0;\n"`])
+  fields = po_header([language_field, `"Plural-Forms: nplurals=1; plural=0;\n"`])
   for id in Sentence.all {
     for plural_id in Sentence.all.map(sentence => some(sentence)) + [none] {
       is_current = current.has(id) and current.has(plural_id else id)
