@@ -3,16 +3,28 @@ import server/scenarios { CommandResult, run_command, write_file }
 import ./model { Message, ModelGame, ModelLanguage, refusal }
 import ./samples { coins_po, english_coins, english_rules, like_english, po_entry, po_with }
 
-const example_rules: [u8] = embed "../example/rules.txt"
-const example_messages: [u8] = embed "../example/messages.txt"
+const example_rules: Str = embed "../example/rules.txt"
+const example_messages: Str = embed "../example/messages.txt"
 
-fn with_example(scene: fn()) {
-  files = [("rules", example_rules), ("messages", example_messages)]
+// Runs the scene on a machine whose only files are named rules and messages.
+fn with_files(rules: Str, messages: Str, scene: fn()) {
+  files = [("rules", rules.bytes), ("messages", messages.bytes)]
   scenarios.run(main, autostart: false, files: files, scene)
 }
 
+// Runs one command on those files. A PO file, if there is one, is named in.po.
+fn outcome_of(command: Str, rules: Str, messages: Str, po: Str? = none) -> CommandResult {
+  var outcome: CommandResult? = none
+  with_files(rules, messages, () => {
+    if po is some(text) { write_file("in.po", text) }
+    outcome = run_command(command)
+  })
+
+  outcome else panic("the scene has run")
+}
+
 test "say chooses by the rules and fills in by the old module" with scenarios {
-  with_example(() => {
+  with_files(example_rules, example_messages, () => {
     expect run_command("say rules messages en coins 1 22")
       == CommandResult { stdout: "1 coin\n22 coins\n" }
 
@@ -23,14 +35,12 @@ test "say chooses by the rules and fills in by the old module" with scenarios {
 }
 
 test "say doesn't fall back on another form" with scenarios {
-  with_example(() => {
-    expect run_command("say rules messages sl coins 1 102")
-      == refusal(1, "sl has no text for coins.two, which 102 selects")
-  })
+  expect outcome_of("say rules messages sl coins 1 102", example_rules, example_messages)
+    == refusal(1, "sl has no text for coins.two, which 102 selects")
 }
 
 test "say refuses what it doesn't know" with scenarios {
-  with_example(() => {
+  with_files(example_rules, example_messages, () => {
     expect run_command("say rules messages de coins 1") == refusal(2, "there are no rules for de")
     expect run_command("say rules messages en gems 1")
       == refusal(2, "there's no message named gems")
@@ -42,7 +52,7 @@ test "say refuses what it doesn't know" with scenarios {
 }
 
 test "a file that can't be read is named" with scenarios {
-  with_example(() => {
+  with_files(example_rules, example_messages, () => {
     expect run_command("say absent messages en coins 1")
       == refusal(2, "\"absent\": no such file or folder")
     expect run_command("say rules rules en coins 1")
@@ -72,9 +82,8 @@ test "check reports on the example" with scenarios {
 
     """
 
-  with_example(() => {
-    expect run_command("check rules messages") == CommandResult { exit_code: 1, stdout: expected }
-  })
+  expect outcome_of("check rules messages", example_rules, example_messages)
+    == CommandResult { exit_code: 1, stdout: expected }
 }
 
 test "a language that only one of the files has isn't ready" with scenarios {
@@ -88,19 +97,16 @@ test "a language that only one of the files has isn't ready" with scenarios {
 
     """
 
-  with_example(() => {
-    write_file("rules", "[ja]\nother: otherwise")
-    write_file("messages", "[de]\ncoins.one = %d Münze\ncoins.other = %d Münzen")
-    expect run_command("check rules messages") == CommandResult { exit_code: 1, stdout: expected }
-  })
+  rules = "[ja]\nother: otherwise"
+  messages = "[de]\ncoins.one = %d Münze\ncoins.other = %d Münzen"
+  expect outcome_of("check rules messages", rules, messages)
+    == CommandResult { exit_code: 1, stdout: expected }
 }
 
 test "divisors that never line up are refused, and nothing is called ready" with scenarios {
-  with_example(() => {
-    write_file("rules", "[ru]\none: n % 9223372036854775807 = 1\nmany: otherwise")
-    expect run_command("check rules messages")
-      == refusal(2, "ru: the divisors' least common multiple is above the largest count")
-  })
+  rules = "[ru]\none: n % 9223372036854775807 = 1\nmany: otherwise"
+  expect outcome_of("check rules messages", rules, example_messages)
+    == refusal(2, "ru: the divisors' least common multiple is above the largest count")
 }
 
 type Repeats = Int where 0 <= it <= 40
@@ -117,36 +123,27 @@ test "findings are shown in full, however far or many" (count: Count, repeats: R
 
   expected += "  missing text: coins.few, first needed at {count}\n0 of 1 language ready\n"
 
-  with_example(() => {
-    write_file("rules", "[ja]\n" + "few: n = {count}\n".repeat(1 + repeats) + "other: otherwise")
-    write_file("messages", "[ja]\ncoins.other = %d枚")
-    expect run_command("check rules messages") == CommandResult { exit_code: 1, stdout: expected }
-  })
-}
-
-fn with_game(game: ModelGame, scene: fn()) {
-  with_example(() => {
-    write_file("rules", game.rule_file())
-    write_file("messages", game.message_file())
-    scene()
-  })
-}
-
-fn expect_check_agrees(game: ModelGame) {
-  expected = game.expected_check()
-  with_game(game, () => { expect run_command("check rules messages") == expected })
+  rules = "[ja]\n" + "few: n = {count}\n".repeat(1 + repeats) + "other: otherwise"
+  messages = "[ja]\ncoins.other = %d枚"
+  expect outcome_of("check rules messages", rules, messages)
+    == CommandResult { exit_code: 1, stdout: expected }
 }
 
 test "check agrees with trying every count" (language: ModelLanguage) with scenarios {
-  expect_check_agrees(ModelGame {
+  game = ModelGame {
     languages: [ModelLanguage { ..language, forgotten_in: none }],
     message_count: 1,
-  })
+  }
+
+  expect outcome_of("check rules messages", game.rule_file(), game.message_file())
+    == game.expected_check()
 }
 
-test "check agrees with the model on several languages and messages" (game: ModelGame)
+test "check agrees with the model on several languages and messages" (drawn: ModelGame)
     with scenarios {
-  expect_check_agrees(each(game, game.as_family()))
+  game = each(drawn, drawn.as_family())
+  expect outcome_of("check rules messages", game.rule_file(), game.message_file())
+    == game.expected_check()
 }
 
 test "a language is ready just when say has all of its texts, and none is broken" (
@@ -157,7 +154,7 @@ test "a language is ready just when say has all of its texts, and none is broken
 
   counts = model.covering_counts + drawn + [max_count]
   operands = counts.map(count => "{count}").join(" ")
-  with_game(game, () => {
+  with_files(game.rule_file(), game.message_file(), () => {
     verdicts = run_command("check rules messages").stdout.lines().map(line => "{line}")
     for language in game.languages {
       var said = 0, is_broken = false
@@ -171,15 +168,6 @@ test "a language is ready just when say has all of its texts, and none is broken
       expect verdicts.has("{language.code.text}: ready")
         == (said > 0 and said == game.messages().size and not is_broken)
     }
-  })
-}
-
-// Runs a command on files named rules and messages. English rules are added to those given.
-fn expect_outcome(command: Str, rules: Str, messages: Str, expected: CommandResult) {
-  with_example(() => {
-    write_file("rules", like_english(["en"]) + rules)
-    write_file("messages", messages)
-    expect run_command(command) == expected
   })
 }
 
@@ -221,8 +209,8 @@ test "export lays out a PO file, with the source's unfilled texts" with scenario
 
     """
 
-  rules = "[ja]\nother: otherwise\none: n = 1\n"
-  expect_outcome("export rules messages en ja", rules, messages, CommandResult { stdout })
+  rules = like_english(["en"]) + "[ja]\nother: otherwise\none: n = 1\n"
+  expect outcome_of("export rules messages en ja", rules, messages) == CommandResult { stdout }
 }
 
 test "export takes the source's texts by its own rules, and has a line for each slot"
@@ -242,42 +230,27 @@ test "export takes the source's texts by its own rules, and has a line for each 
 
     """
 
-  with_example(() => {
-    outcome = run_command("export rules messages pl fr")
-    expect outcome.exit_code == 0 and outcome.stderr == "" and outcome.stdout.ends_with(ending)
-  })
+  outcome = outcome_of("export rules messages pl fr", example_rules, example_messages)
+  expect outcome.exit_code == 0 and outcome.stderr == "" and outcome.stdout.ends_with(ending)
 }
 
 test "export fails as say does if the source lacks a text" with scenarios {
-  expect_outcome(
-    "export rules messages en ja",
-    "[ja]\nother: otherwise\n",
-    english_coins + "lives.one = %d life\n",
-    refusal(1, "en has no text for lives.other, which 2 selects"),
-  )
+  rules = like_english(["en"]) + "[ja]\nother: otherwise\n"
+  messages = english_coins + "lives.one = %d life\n"
+  expect outcome_of("export rules messages en ja", rules, messages)
+    == refusal(1, "en has no text for lives.other, which 2 selects")
 }
 
 test "export refuses a source or a language without rules" with scenarios {
   command = "export rules messages {each("en de", "de en")}"
-  expect_outcome(command, "", english_coins, refusal(2, "there are no rules for de"))
+  expect outcome_of(command, like_english(["en"]), english_coins)
+    == refusal(2, "there are no rules for de")
 }
 
 test "export refuses divisors that never line up" with scenarios {
-  expect_outcome(
-    "export rules messages en ru",
-    "[ru]\none: n % {max_count} = 1 or n % 2 = 1\nmany: otherwise",
-    english_coins,
-    refusal(2, "ru: the divisors' least common multiple is above the largest count"),
-  )
-}
-
-fn expect_import(language: Str, rules: Str, messages: Str, po: Str, expected: CommandResult) {
-  with_example(() => {
-    write_file("rules", like_english(["en"]) + "[{language}]\n{rules}")
-    write_file("messages", messages)
-    write_file("in.po", po)
-    expect run_command("import rules messages {language} in.po") == expected
-  })
+  rules = like_english(["en"]) + "[ru]\none: n % {max_count} = 1 or n % 2 = 1\nmany: otherwise"
+  expect outcome_of("export rules messages en ru", rules, english_coins)
+    == refusal(2, "ru: the divisors' least common multiple is above the largest count")
 }
 
 test "import takes a PO file as a translator's tool has rewritten it" with scenarios {
@@ -373,25 +346,26 @@ test "import takes a PO file as a translator's tool has rewritten it" with scena
 
     """
 
-  rules = "one: n = 1\nfew: n % 10 = 2..4 and n % 100 != 12..14\nmany: otherwise\n"
+  rules = like_english(["en"])
+    + "[pl]\none: n = 1\nfew: n % 10 = 2..4 and n % 100 != 12..14\nmany: otherwise\n"
   stderr = "plurals: in.po:36: skipped, as there's no message named gems\n"
-  expect_import("pl", rules, messages, po, CommandResult { stdout, stderr })
+  expect outcome_of("import rules messages pl in.po", rules, messages, po)
+    == CommandResult { stdout, stderr }
 }
 
 test "import matches reordered slots, and adds a section" with scenarios {
   formula = "(n%10==1 && n%100!=11 ? 0 : n != 0 ? 1 : 2)"
   section = "[lv]\ncoins.zero = %d monētu\ncoins.one = %d monēta\ncoins.other = %d monētas\n"
-  expect_import(
-    "lv",
-    "zero: n = 0\none: n % 10 = 1 and n % 100 != 11\nother: otherwise\n",
-    english_coins,
-    coins_po("lv", formula, ["%d monēta", "%d monētas", "%d monētu"]),
-    CommandResult { stdout: "{english_coins}\n{section}" },
-  )
+  rules = like_english(["en"])
+    + "[lv]\nzero: n = 0\none: n % 10 = 1 and n % 100 != 11\nother: otherwise\n"
+  po = coins_po("lv", formula, ["%d monēta", "%d monētas", "%d monētu"])
+  expect outcome_of("import rules messages lv in.po", rules, english_coins, po)
+    == CommandResult { stdout: "{english_coins}\n{section}" }
 }
 
 test "import skips blank texts and a slot that no count gets" with scenarios {
-  rules = """
+  rules = like_english(["en"]) + """
+    [ru]
     one: n % 10 = 1 and n % 100 != 11
     few: n % 10 = 2..4 and n % 100 != 12..14
     many: n % 10 = 0, 5..9 or n % 100 = 11..14
@@ -401,33 +375,24 @@ test "import skips blank texts and a slot that no count gets" with scenarios {
   formula = "(n%10==1 && n%100!=11 ? 0 : n%10>=2 && n%10<=4 && !(n%100>=12 && n%100<=14) ? 1 : "
     + "n%10==0 || (n%10>=5 && n%10<=9) || (n%100>=11 && n%100<=14) ? 2 : 3)"
   above = english_coins + "\n[ru]\ncoins.one = %d монета\n"
-  expect_import(
-    "ru",
-    rules,
-    above + "coins.few =\ncoins.many = %d монет\n",
-    coins_po("ru", formula, ["", "%d монеты", "\u{200b}", "%d монеты"]),
-    CommandResult { stdout: above + "coins.few = %d монеты\ncoins.many = %d монет\n" },
-  )
+  messages = above + "coins.few =\ncoins.many = %d монет\n"
+  po = coins_po("ru", formula, ["", "%d монеты", "\u{200b}", "%d монеты"])
+  expect outcome_of("import rules messages ru in.po", rules, messages, po)
+    == CommandResult { stdout: above + "coins.few = %d монеты\ncoins.many = %d монет\n" }
 }
 
 test "import refuses a clash that comes from our divisor" with scenarios {
-  expect_import(
-    "fr",
-    "one: n < 2\nmany: n % 1000000 = 0\nother: otherwise\n",
-    english_coins,
-    coins_po("fr", "(n > 1)", ["%d pièce", "%d pièces"]),
-    refusal(2, "in.po:5: Plural-Forms disagrees with the rules, first at 1000000"),
-  )
+  rules = like_english(["en"]) + "[fr]\none: n < 2\nmany: n % 1000000 = 0\nother: otherwise\n"
+  po = coins_po("fr", "(n > 1)", ["%d pièce", "%d pièces"])
+  expect outcome_of("import rules messages fr in.po", rules, english_coins, po)
+    == refusal(2, "in.po:5: Plural-Forms disagrees with the rules, first at 1000000")
 }
 
 test "import refuses a clash that comes from the PO file's threshold" with scenarios {
-  expect_import(
-    "pt-BR",
-    "one: n = 0..1\nother: otherwise\n",
-    english_coins,
-    coins_po("pt_BR", "n<=1 || n>5000000000000 && n%10==7 ? 0 : 1", ["%d moeda", "%d moedas"]),
-    refusal(2, "in.po:5: Plural-Forms disagrees with the rules, first at 5000000000007"),
-  )
+  rules = like_english(["en"]) + "[pt-BR]\none: n = 0..1\nother: otherwise\n"
+  po = coins_po("pt_BR", "n<=1 || n>5000000000000 && n%10==7 ? 0 : 1", ["%d moeda", "%d moedas"])
+  expect outcome_of("import rules messages pt-BR in.po", rules, english_coins, po)
+    == refusal(2, "in.po:5: Plural-Forms disagrees with the rules, first at 5000000000007")
 }
 
 test "import's other refusals name the PO file and the line" with scenarios {
@@ -451,19 +416,21 @@ test "import's other refusals name the PO file and the line" with scenarios {
       "5: de: the divisors' least common multiple is above the largest count",
     ),
   )
-  expect_import("de", english_rules, english_coins, po, refusal(2, "in.po:{message}"))
+  expect outcome_of("import rules messages de in.po", like_english(["en", "de"]), english_coins, po)
+    == refusal(2, "in.po:{message}")
 }
 
 test "import refuses a language without rules" with scenarios {
   command = "import rules messages de absent"
-  expect_outcome(command, "", english_coins, refusal(2, "there are no rules for de"))
+  expect outcome_of(command, like_english(["en"]), english_coins)
+    == refusal(2, "there are no rules for de")
 }
 
 test "an export has the model's slots and texts, and importing it changes nothing" (
   drawn: ModelGame,
 ) with scenarios {
   game = each(drawn, drawn.as_family())
-  with_game(game, () => {
+  with_files(game.rule_file(), game.message_file(), () => {
     for language in game.languages {
       code = language.code.text
       exported = run_command("export rules messages {code} {code}")
@@ -484,9 +451,7 @@ test "an export has the model's slots and texts, and importing it changes nothin
 test "any text that a message file can hold survives the trip" (drawn: Text) with scenarios {
   text = "\\{drawn.chars.filter(char => not sections.is_control(char)).map(char => "{char}").join("")}\t\"\\n"
   messages = "\u{feff}[de]\r\n coins.other={text}\t\r\ncoins.one=\u{200b}\n{english_coins}# end"
-  with_example(() => {
-    write_file("rules", like_english(["en", "de"]))
-    write_file("messages", messages)
+  with_files(like_english(["en", "de"]), messages, () => {
     write_file("in.po", run_command("export rules messages en de").stdout)
     expect run_command("import rules messages de in.po") == CommandResult { stdout: messages }
 
@@ -501,9 +466,7 @@ test "after an import, each count says the text that the PO file gives it" (
   far: Count,
 ) with scenarios {
   counts = model.covering_counts + [far, max_count]
-  with_example(() => {
-    write_file("rules", like_english(["en"]) + "[xx]\n{language.rule_lines()}")
-    write_file("messages", english_coins)
+  with_files(like_english(["en"]) + "[xx]\n{language.rule_lines()}", english_coins, () => {
     var po = run_command("export rules messages en xx").stdout
     for number, (form, _) in language.slots() {
       po = po.replace("msgstr[{number}] \"\"", "msgstr[{number}] \"%d {form.name}\"")
@@ -530,36 +493,29 @@ test "say borrows a text that a regional language leaves blank" with scenarios {
     """
 
   stdout = "Armour of the first rank\nRank 2\n"
-  expect_outcome(
-    "say rules messages en-GB rank 1 2",
-    like_english(["en-GB"]),
-    messages,
-    CommandResult { stdout },
-  )
+  expect outcome_of("say rules messages en-GB rank 1 2", like_english(["en", "en-GB"]), messages)
+    == CommandResult { stdout }
 }
 
 test "a regional language needs no section, and its own rules choose the form" with scenarios {
   base_rules = each("[pt]\none: n = 0..1\nother: otherwise\n\n", "")
-  expect_outcome(
-    "say rules messages pt-PT coins 0 1 2",
-    base_rules + like_english(["pt-PT"]),
-    "[pt]\ncoins.one = %d moeda\ncoins.other = %d moedas\n",
-    CommandResult { stdout: "0 moedas\n1 moeda\n2 moedas\n" },
-  )
+  rules = like_english(["en"]) + base_rules + like_english(["pt-PT"])
+  messages = "[pt]\ncoins.one = %d moeda\ncoins.other = %d moedas\n"
+  expect outcome_of("say rules messages pt-PT coins 0 1 2", rules, messages)
+    == CommandResult { stdout: "0 moedas\n1 moeda\n2 moedas\n" }
 }
 
 test "a regional language doesn't borrow its base's rules" with scenarios {
   command = each("say rules messages en-GB coins 1", "export rules messages en en-GB")
-  expect_outcome(command, "", english_coins, refusal(2, "there are no rules for en-GB"))
+  expect outcome_of(command, like_english(["en"]), english_coins)
+    == refusal(2, "there are no rules for en-GB")
 }
 
 test "say doesn't borrow from a sibling, or from a shorter code than the base" with scenarios {
-  expect_outcome(
-    "say rules messages zh-Hant-HK coins 5",
-    "[zh]\nother: otherwise\n\n[zh-Hant-HK]\nother: otherwise\n",
-    "[zh]\ncoins.other = %d 枚金币\n\n[zh-Hant]\ncoins.other =\n\n[zh-Hant-TW]\ncoins.other = %d 枚金幣\n",
-    refusal(1, "zh-Hant-HK has no text for coins.other, which 5 selects"),
-  )
+  rules = like_english(["en"]) + "[zh]\nother: otherwise\n\n[zh-Hant-HK]\nother: otherwise\n"
+  messages = "[zh]\ncoins.other = %d 枚金币\n\n[zh-Hant]\ncoins.other =\n\n[zh-Hant-TW]\ncoins.other = %d 枚金幣\n"
+  expect outcome_of("say rules messages zh-Hant-HK coins 5", rules, messages)
+    == refusal(1, "zh-Hant-HK has no text for coins.other, which 5 selects")
 }
 
 test "check counts just the borrowed texts that some count needs" with scenarios {
@@ -587,9 +543,8 @@ test "check counts just the borrowed texts that some count needs" with scenarios
 
     """
 
-  expect_outcome("check rules messages", like_english(["en-GB"]), messages, CommandResult {
-    stdout,
-  })
+  expect outcome_of("check rules messages", like_english(["en", "en-GB"]), messages)
+    == CommandResult { stdout }
 }
 
 test "check's borrowed line comes last, and only for a regional language with rules"
@@ -630,11 +585,8 @@ test "check's borrowed line comes last, and only for a regional language with ru
 
     """
 
-  with_example(() => {
-    write_file("rules", rules)
-    write_file("messages", messages)
-    expect run_command("check rules messages") == CommandResult { exit_code: 1, stdout }
-  })
+  expect outcome_of("check rules messages", rules, messages)
+    == CommandResult { exit_code: 1, stdout }
 }
 
 test "export shows borrowed texts, in the slots and for the source" with scenarios {
@@ -684,8 +636,9 @@ test "export shows borrowed texts, in the slots and for the source" with scenari
 
     """
 
-  rules = like_english(["en-GB"]) + "[zh-SG]\nother: otherwise\n"
-  expect_outcome("export rules messages en-GB zh-SG", rules, messages, CommandResult { stdout })
+  rules = like_english(["en", "en-GB"]) + "[zh-SG]\nother: otherwise\n"
+  expect outcome_of("export rules messages en-GB zh-SG", rules, messages)
+    == CommandResult { stdout }
 }
 
 test "import puts a regional language's texts into a section of its own" with scenarios {
@@ -713,7 +666,9 @@ test "import puts a regional language's texts into a section of its own" with sc
     """
 
   stdout = "{messages}\n[en-GB]\ncolors.one = %d colour\ncolors.other = %d colours\n"
-  expect_import("en-GB", english_rules, messages, po, CommandResult { stdout })
+  rules = like_english(["en", "en-GB"])
+  expect outcome_of("import rules messages en-GB in.po", rules, messages, po)
+    == CommandResult { stdout }
 }
 
 test "import doesn't copy a borrowed text, but replaces an own one even with the base's"
@@ -724,13 +679,11 @@ test "import doesn't copy a borrowed text, but replaces an own one even with the
     ("[en-GB]\ncoins.other =\n", "[en-GB]\ncoins.other = %d pence\n"),
     ("[en-GB]\ncoins.one = a penny\n", "[en-GB]\ncoins.one = %d coin\ncoins.other = %d pence\n"),
   )
-  expect_import(
-    "en-GB",
-    english_rules,
-    english_coins + before,
-    coins_po("en-GB", "n != 1", ["%d coin", "%d pence"]),
-    CommandResult { stdout: english_coins + after },
-  )
+  messages = english_coins + before
+  po = coins_po("en-GB", "n != 1", ["%d coin", "%d pence"])
+  rules = like_english(["en", "en-GB"])
+  expect outcome_of("import rules messages en-GB in.po", rules, messages, po)
+    == CommandResult { stdout: english_coins + after }
 }
 
 fn out_of_date(line_number: Int, name: Str) -> Text {
@@ -739,13 +692,10 @@ fn out_of_date(line_number: Int, name: Str) -> Text {
 
 test "an old export doesn't bring back a text that the base has changed" with scenarios {
   messages = "[en]\ncoins.one = %d gem\ncoins.other = %d gems\n"
-  expect_import(
-    "en-GB",
-    english_rules,
-    messages,
-    coins_po("en-GB", "(n != 1)", ["%d coin", "%d coins"]),
-    CommandResult { stdout: messages, stderr: out_of_date(7, "coins") },
-  )
+  po = coins_po("en-GB", "(n != 1)", ["%d coin", "%d coins"])
+  rules = like_english(["en", "en-GB"])
+  expect outcome_of("import rules messages en-GB in.po", rules, messages, po)
+    == CommandResult { stdout: messages, stderr: out_of_date(7, "coins") }
 }
 
 test "import skips the translations of old sentences, and takes the rest" with scenarios {
@@ -771,19 +721,11 @@ test "import skips the translations of old sentences, and takes the rest" with s
     po_entry("keys", "%d key", "%d keys", ["%d Schlüssel", "%d Schlüssel"]),
     po_entry("lives", "%d life", "%d lives", ["%d Leben", "%s Leben"]),
   ])
-  expect_import("de", english_rules, messages, po, CommandResult {
-    stdout: messages + "lives.one = %d Leben\nlives.other = %s Leben\n",
-    stderr: out_of_date(7, "coins") + out_of_date(13, "keys"),
-  })
-}
-
-// Each language has the same rules as English.
-fn expect_check(languages: [Str], messages: Str, expected: CommandResult) {
-  with_example(() => {
-    write_file("rules", like_english(languages))
-    write_file("messages", messages)
-    expect run_command("check rules messages") == expected
-  })
+  expect outcome_of("import rules messages de in.po", like_english(["en", "de"]), messages, po)
+    == CommandResult {
+      stdout: messages + "lives.one = %d Leben\nlives.other = %s Leben\n",
+      stderr: out_of_date(7, "coins") + out_of_date(13, "keys"),
+    }
 }
 
 test "a broken placeholder holds a language back, if some count needs it" with scenarios {
@@ -821,7 +763,8 @@ test "a broken placeholder holds a language back, if some count needs it" with s
 
     """
 
-  expect_check(["de", "tr"], messages, CommandResult { exit_code: 1, stdout })
+  expect outcome_of("check rules messages", like_english(["de", "tr"]), messages)
+    == CommandResult { exit_code: 1, stdout }
 }
 
 const lost_letter = """
@@ -860,19 +803,15 @@ test "a lost letter holds back its language, and any that borrows the text" with
 
     """
 
-  expect_check(["de", "de-AT", "de-CH", "de-LU"], lost_letter, CommandResult {
-    exit_code: 1,
-    stdout,
-  })
+  rules = like_english(["de", "de-AT", "de-CH", "de-LU"])
+  expect outcome_of("check rules messages", rules, lost_letter)
+    == CommandResult { exit_code: 1, stdout }
 }
 
 test "say shows a broken text, which wins over the base's" with scenarios {
-  expect_outcome(
-    "say rules messages de-CH coins 1 5",
-    like_english(["de-CH"]),
-    lost_letter,
-    CommandResult { stdout: "%02d Rappen\n5 Rappen\n" },
-  )
+  rules = like_english(["en", "de-CH"])
+  expect outcome_of("say rules messages de-CH coins 1 5", rules, lost_letter)
+    == CommandResult { stdout: "%02d Rappen\n5 Rappen\n" }
 }
 
 test "import skips a fuzzy entry, unless its flag is a whole obsolete entry's" with scenarios {
@@ -891,7 +830,8 @@ test "import skips a fuzzy entry, unless its flag is a whole obsolete entry's" w
 
   messages += "\n[de]\ncoins.one = %d Münze\ncoins.other = %d Münzen\n"
   stdout = messages + "maps.one = %d Karte\nmaps.other = %d Karten\n"
-  expect_import("de", english_rules, messages, po, CommandResult { stdout })
+  expect outcome_of("import rules messages de in.po", like_english(["en", "de"]), messages, po)
+    == CommandResult { stdout }
 }
 
 test "import accepts a Plural-Forms that ends in two semicolons, but no more formula"
@@ -902,12 +842,9 @@ test "import accepts a Plural-Forms that ends in two semicolons, but no more for
     (";; n>1", refusal(2, `in.po:5: Plural-Forms: expected the end of the formula before "n>1"`)),
   )
   formula = "(n==1 ? 0 : (n==0 || (n%100 > 0 && n%100 < 20)) ? 1 : 2)"
-  expect_import(
-    "ro",
-    "one: n = 1\nfew: n = 0 or n % 100 = 1..19\nother: otherwise\n",
-    english_coins,
-    coins_po("ro", formula, ["%d monedă", "%d monede", "%d de monede"])
-      .replace("2);", "2){ending}"),
-    expected,
-  )
+  rules =
+    like_english(["en"]) + "[ro]\none: n = 1\nfew: n = 0 or n % 100 = 1..19\nother: otherwise\n"
+  po = coins_po("ro", formula, ["%d monedă", "%d monede", "%d de monede"])
+    .replace("2);", "2){ending}")
+  expect outcome_of("import rules messages ro in.po", rules, english_coins, po) == expected
 }
