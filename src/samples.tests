@@ -3,6 +3,21 @@
 pub const english_rules = "one: n = 1\nother: otherwise\n"
 pub const english_coins = "[en]\ncoins.one = %d coin\ncoins.other = %d coins\n"
 
+// German has lost a letter, and de-CH has a broken placeholder of its own.
+pub const lost_letter = """
+  [de]
+  coins.one = %d Münze
+  coins.other = %d M\u{fffd}nzen
+
+  [de-CH]
+  coins.one = %02d Rappen
+  coins.other = %d Rappen
+
+  [de-LU]
+  coins.other = %d Münzen
+
+  """
+
 // A section of a rule file for each language, with the same rules as English.
 pub fn like_english(languages: [Str]) -> Text {
   languages.map(language => "[{language}]\n{english_rules}\n").join("")
