@@ -1,6 +1,7 @@
 // Pieces of rule, message and PO files that the tests share.
 
 pub const english_rules = "one: n = 1\nother: otherwise\n"
+pub const polish_rules = "one: n = 1\nfew: n % 10 = 2..4 and n % 100 != 12..14\nmany: otherwise\n"
 pub const english_coins = "[en]\ncoins.one = %d coin\ncoins.other = %d coins\n"
 
 // German has lost a letter, and de-CH has a broken placeholder of its own.

@@ -3,7 +3,7 @@ import server/scenarios { CommandResult }
 import ../forms { Count, max_count }
 import ../main { example_messages, example_rules, outcome_of }
 import ../model { ModelGame, ModelLanguage, refusal }
-import ../samples { like_english, lost_letter }
+import ../samples { english_coins, english_rules, like_english, lost_letter, polish_rules }
 
 type Repeats = Int where 0 <= it <= 40
 
@@ -33,6 +33,28 @@ test "check reports on the example" with scenarios {
     == CommandResult { exit_code: 1, stdout: expected }
 }
 
+test "check keeps the rule file's order, and looks past a far threshold" with scenarios {
+  rules = "[pl]\n{polish_rules}other: n = 0\n\n"
+    + "[en]\nmany: n >= 5000000000000 and n % 7 = 3\n{english_rules}"
+  messages =
+    english_coins + "\n[pl]\ncoins.one = %d moneta\ncoins.few = %d monety\ncoins.many = %d monet\n"
+  stdout = """
+    pl: ready
+      counts 0 to 101 cover every case (period 100)
+      changed: one becomes many, first at 21
+      never selected: the rule for other on line 5
+    en: not ready
+      counts 0 to 5000000000006 cover every case (period 7)
+      changed: other becomes many, first at 5000000000005
+      missing text: coins.many, first needed at 5000000000005
+    1 of 2 languages ready
+
+    """
+
+  expect outcome_of("check rules messages", rules, messages)
+    == CommandResult { exit_code: 1, stdout }
+}
+
 test "a language that only one of the files has isn't ready" with scenarios {
   expected = """
     ja: not ready
@@ -50,9 +72,15 @@ test "a language that only one of the files has isn't ready" with scenarios {
     == CommandResult { exit_code: 1, stdout: expected }
 }
 
+test "check refuses a message file at its first mistake" with scenarios {
+  messages = "[en]\ncoins.one = %d coin\ncoins.one = a coin\n[fr\n"
+  expect outcome_of("check rules messages", like_english(["en"]), messages)
+    == refusal(2, "messages:3: coins.one is already given above")
+}
+
 test "divisors that never line up are refused, and nothing is called ready" with scenarios {
   rules = "[ru]\none: n % 9223372036854775807 = 1\nmany: otherwise"
-  expect outcome_of("check rules messages", rules, example_messages)
+  expect outcome_of("check rules messages", rules, each(example_messages, english_coins))
     == refusal(2, "ru: the divisors' least common multiple is above the largest count")
 }
 

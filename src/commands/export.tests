@@ -3,7 +3,7 @@ import server/scenarios { CommandResult }
 import ../forms { max_count }
 import ../main { example_messages, example_rules, outcome_of }
 import ../model { refusal }
-import ../samples { english_coins, like_english }
+import ../samples { english_coins, like_english, polish_rules }
 
 test "export lays out a PO file, with the source's unfilled texts" with scenarios {
   messages = """
@@ -66,6 +66,33 @@ test "export takes the source's texts by its own rules, and has a line for each 
 
   outcome = outcome_of("export rules messages pl fr", example_rules, example_messages)
   expect outcome.exit_code == 0 and outcome.stderr == "" and outcome.stdout.ends_with(ending)
+}
+
+test "export shows a broken text, but not one that no count needs" with scenarios {
+  stdout = """
+    msgid ""
+    msgstr ""
+    "Language: pl\\n"
+    "MIME-Version: 1.0\\n"
+    "Content-Type: text/plain; charset=UTF-8\\n"
+    "Content-Transfer-Encoding: 8bit\\n"
+    "Plural-Forms: nplurals=3; plural=n==1 ? 0 : ((n%10>=2 && n%10<=4) && (n%100<12 || n%100>14)) ? 1 : 2;\\n"
+
+    #. [0] one: 1
+    #. [1] few: 2, 3, 4
+    #. [2] many: 0, 5, 6
+    msgctxt "coins"
+    msgid "%d coin"
+    msgid_plural "%d coins"
+    msgstr[0] ""
+    msgstr[1] "%s monety"
+    msgstr[2] ""
+
+    """
+
+  rules = like_english(["en"]) + "[pl]\n{polish_rules}other: n = 0\n"
+  messages = english_coins + "\n[pl]\ncoins.few = %s monety\ncoins.other = %d monety\n"
+  expect outcome_of("export rules messages en pl", rules, messages) == CommandResult { stdout }
 }
 
 test "export shows borrowed texts, in the slots and for the source" with scenarios {

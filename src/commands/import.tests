@@ -3,7 +3,7 @@ import server/scenarios { CommandResult }
 import ../forms { max_count }
 import ../main { outcome_of }
 import ../model { refusal }
-import ../samples { coins_po, english_coins, like_english, po_entry, po_with }
+import ../samples { coins_po, english_coins, like_english, po_entry, po_with, polish_rules }
 
 fn out_of_date(line_number: Int, name: Str) -> Text {
   "plurals: in.po:{line_number}: skipped, as the entry for {name} is out of date\n"
@@ -102,8 +102,7 @@ test "import takes a PO file as a translator's tool has rewritten it" with scena
 
     """
 
-  rules = like_english(["en"])
-    + "[pl]\none: n = 1\nfew: n % 10 = 2..4 and n % 100 != 12..14\nmany: otherwise\n"
+  rules = like_english(["en"]) + "[pl]\n{polish_rules}"
   stderr = "plurals: in.po:36: skipped, as there's no message named gems\n"
   expect outcome_of("import rules messages pl in.po", rules, messages, po)
     == CommandResult { stdout, stderr }
@@ -132,6 +131,21 @@ test "import accepts a Plural-Forms that ends in two semicolons, but no more for
   po = coins_po("ro", formula, ["%d monedă", "%d monede", "%d de monede"])
     .replace("2);", "2){ending}")
   expect outcome_of("import rules messages ro in.po", rules, english_coins, po) == expected
+}
+
+test "import keeps a byte order mark and CR LF, and warns of an entry with no msgctxt"
+    with scenarios {
+  above = "\u{feff}{english_coins}\n[de]\n".replace("\n", "\r\n")
+  messages = above + "coins.one=%d Taler"
+  po = po_with("de", 2, "(n != 1)", [
+    "msgid \"Quit\"\nmsgstr \"Ende\"\n",
+    po_entry("coins", "%d coin", "%d coins", ["%d Münze", "%d Münzen"]),
+  ])
+  expect outcome_of("import rules messages de in.po", like_english(["en", "de"]), messages, po)
+    == CommandResult {
+      stdout: above + "coins.one = %d Münze\r\ncoins.other = %d Münzen\r\n",
+      stderr: "plurals: in.po:7: skipped, as the entry for \"Quit\" has no msgctxt\n",
+    }
 }
 
 test "import puts a regional language's texts into a section of its own" with scenarios {
@@ -217,6 +231,19 @@ test "import skips a fuzzy entry, unless its flag is a whole obsolete entry's" w
     == CommandResult { stdout }
 }
 
+test "import warns of an entry for an unknown message, even if it's fuzzy" with scenarios {
+  rules = like_english(["en", "en-GB"])
+  po = po_with("en_GB", 2, "(n != 1)", [
+    "#, fuzzy\n" + po_entry("gems", "%d gem", "%d gems", ["%d jewel", "%d jewels"]),
+    po_entry("coins", "%d coin", "%d coins", ["%d coin", "%d pence"]),
+  ])
+  expect outcome_of("import rules messages en-GB in.po", rules, english_coins, po)
+    == CommandResult {
+      stdout: "{english_coins}\n[en-GB]\ncoins.other = %d pence\n",
+      stderr: "plurals: in.po:8: skipped, as there's no message named gems\n",
+    }
+}
+
 test "import skips the translations of old sentences, and takes the rest" with scenarios {
   messages = """
     [en]
@@ -273,6 +300,15 @@ test "import refuses a clash that comes from the PO file's threshold" with scena
   po = coins_po("pt_BR", "n<=1 || n>5000000000000 && n%10==7 ? 0 : 1", ["%d moeda", "%d moedas"])
   expect outcome_of("import rules messages pt-BR in.po", rules, english_coins, po)
     == refusal(2, "in.po:5: Plural-Forms disagrees with the rules, first at 5000000000007")
+}
+
+test "import refuses a second entry after an out-of-date one, and gives no warning" with scenarios {
+  po = po_with("de", 2, "(n != 1)", [
+    po_entry("coins", "%d penny", "%d pennies", ["%d Pfennig", "%d Pfennige"]),
+    po_entry("coins", "%d coin", "%d coins", ["%d Münze", "%d Münzen"]),
+  ])
+  expect outcome_of("import rules messages de in.po", like_english(["en", "de"]), english_coins, po)
+    == refusal(2, "in.po:13: there's already an entry for coins")
 }
 
 test "import's other refusals name the PO file and the line" with scenarios {

@@ -2,7 +2,7 @@
 import server/scenarios { CommandResult, run_command }
 import ../main { example_messages, example_rules, outcome_of, with_files }
 import ../model { refusal }
-import ../samples { like_english, lost_letter }
+import ../samples { like_english, lost_letter, polish_rules }
 
 test "say chooses by the rules and fills in by the old module" with scenarios {
   with_files(example_rules, example_messages, () => {
@@ -13,6 +13,20 @@ test "say chooses by the rules and fills in by the old module" with scenarios {
     expect run_command("say rules messages pl coins 1 21 22 9223372036854775807")
       == CommandResult { stdout: "1 moneta\n21 monet\n22 monety\n9223372036854775807 monet\n" }
   })
+}
+
+test "say fills in every count and percent sign, and only needs the counts' own texts"
+    with scenarios {
+  messages = "[pl]\ncoins.few = %d monety, %d%% taniej\ncoins.many = %d monet (%%d, 5% = #1)\n"
+  stdout = """
+    0 monet (%d, 5% = #1)
+    22 monety, 22% taniej
+    9223372036854775807 monet (%d, 5% = #1)
+
+    """
+
+  command = "say rules messages pl coins 0 22 9223372036854775807"
+  expect outcome_of(command, "[pl]\n{polish_rules}", messages) == CommandResult { stdout }
 }
 
 test "say doesn't fall back on another form" with scenarios {
