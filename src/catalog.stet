@@ -1,7 +1,7 @@
 // The game's messages. Each line of a language's section gives the text of one form of one message,
 // as in `coins.few = %d monety`.
-import unicode
 import ./forms { Form }
+import ./legibility
 import ./regions
 import ./sections { Line, Mistake, Section }
 
@@ -16,42 +16,6 @@ pub type Catalog {
 
 pub fn Catalog.languages(self) -> List<Text> { @translations.keys() }
 
-// These stand in for something absent, though Unicode calls them neither spaces nor ignorable.
-fn is_placeholder(char: Char) -> Bool {
-  char is '\u{2800}' | '\u{fffc}' | '\u{13441}' | '\u{13442}' | '\u{16fe4}' | '\u{1d159}'
-}
-
-fn draws(char: Char) -> Bool {
-  not char.is_space()
-    and not unicode.is_default_ignorable(char)
-    and unicode.category(char) is not :control | :format
-    and not is_placeholder(char)
-}
-
-// Editors leave direction marks and other invisible characters in lines that look empty.
-pub fn is_visible(text: Str) -> Bool { text.chars.any(draws) }
-
-const width_or_position = ascii_set("0123456789$")
-
-// Whether the text has something like `%s` or `%1$d`, which the old module would show unfilled.
-fn has_broken_placeholder(text: Str) -> Bool {
-  bytes = text.bytes
-  var at = 0
-  while bytes[at..].find('%') is some(distance) {
-    at += distance + 1
-    if bytes.get(at) is some('d' | '%') {
-      at += 1
-    } else if bytes.get(bytes.skip(at, width_or_position)) is some(byte) and byte.is_letter() {
-      return true
-    }
-  }
-
-  false
-}
-
-// A save in the wrong encoding leaves the replacement character where it lost a letter.
-pub fn is_broken(text: Str) -> Bool { has_broken_placeholder(text) or text.contains("\u{fffd}") }
-
 // What the file gives for the form, which may be blank.
 spec fn Translation.given(self, name: Str, form: Form) -> Text? {
   try (try @texts.get(name)).get(form)
@@ -63,23 +27,30 @@ spec fn Catalog.given(self, language: Str, name: Str, form: Form) -> Text? {
 
 // Returns none if the text is missing, or if a player would see nothing of it.
 fn Catalog.own_text(self, language: Str, name: Str, form: Form) -> Str? {
-  claim if result is some(found) { is_visible(found) and @given(language, name, form) == found }
-  claim if @given(language, name, form) is some(given) and is_visible(given) { result == given }
+  claim if result is some(found) {
+    legibility.is_visible(found) and @given(language, name, form) == found
+  }
+
+  claim if @given(language, name, form) is some(given) and legibility.is_visible(given) {
+    result == given
+  }
 
   translation = try @translations.get(language)
   by_form = try translation.texts.get(name)
   text = try by_form.get(form)
-  if is_visible(text) { text } else { none }
+  if legibility.is_visible(text) { text } else { none }
 }
 
 // Returns the text that a player sees. A regional language borrows what it lacks from its base.
 pub fn Catalog.text(self, language: Str, name: Str, form: Form) -> Str? {
   // A language's own visible text always wins.
-  claim if @given(language, name, form) is some(given) and is_visible(given) { result == given }
+  claim if @given(language, name, form) is some(given) and legibility.is_visible(given) {
+    result == given
+  }
 
   // A player never sees a blank, or a text that's meant for another message, form or language.
   claim if result is some(found) {
-    is_visible(found)
+    legibility.is_visible(found)
       and (@given(language, name, form) == found
         or (regions.base_of(language) is some(base) and @given(base, name, form) == found))
   }
@@ -87,7 +58,7 @@ pub fn Catalog.text(self, language: Str, name: Str, form: Form) -> Str? {
   // What the base gives never has to be copied.
   claim if regions.base_of(language) is some(base)
       and @given(base, name, form) is some(given)
-      and is_visible(given) {
+      and legibility.is_visible(given) {
     result is not none
   }
 
@@ -106,18 +77,18 @@ pub fn Catalog.is_borrowed(self, language: Str, name: Str, form: Form) -> Bool {
 pub type Wordings = Map<Text, Set<Text>>
 
 spec fn Translation.has_wording(self, name: Str, text: Str) -> Bool {
-  is_visible(text) and any form: Form { @given(name, form) == text }
+  legibility.is_visible(text) and any form: Form { @given(name, form) == text }
 }
 
 fn add_visible(edit found: Set<Text>, by_form: Map<Form, Text>) {
   claim every text: Text {
     found.has(text)
       == ((old found).has(text)
-        or (is_visible(text) and any form: Form { by_form.get(form) == text }))
+        or (legibility.is_visible(text) and any form: Form { by_form.get(form) == text }))
   }
 
   for _, text in by_form {
-    if is_visible(text) { found.add(text) }
+    if legibility.is_visible(text) { found.add(text) }
   }
 }
 
@@ -250,7 +221,7 @@ spec fn Catalog.is_read_from(self, found: [Section]) -> Bool {
         every form: Form {
           every text: Text {
             (@own_text(language, name, form) == text)
-              == (is_visible(text) and file_gives(found, language, name, form, text))
+              == (legibility.is_visible(text) and file_gives(found, language, name, form, text))
           }
         }
       }

@@ -1,6 +1,7 @@
 // Decides whether a translator's PO file is accepted, and which of its texts are taken.
 import ./catalog { Wordings }
 import ./forms { Count, Form }
+import ./legibility
 import ./message_file { Update }
 import ./plural_forms { PluralForms }
 import ./po_file { Entry, Quoted }
@@ -56,7 +57,7 @@ pub fn parse(file: Str, language: Str) -> Delivery {
 // Returns none for a text that shows nothing.
 fn usable_text(quoted: Quoted) -> Str? {
   text = quoted.text.trim()
-  if not catalog.is_visible(text) { return none }
+  if not legibility.is_visible(text) { return none }
   if quoted.text.has('\n') or text.chars.any(sections.is_control) {
     fail Mistake {
       line_number: quoted.line_number,
@@ -73,7 +74,7 @@ spec fn gives(entry: Entry, slots: Map<Form, Count>, update: Update) -> Bool {
     and slots.get(update.form) is some(slot)
     and entry.texts.get(slot) is some(quoted)
     and update.text == quoted.text.trim()
-    and catalog.is_visible(update.text)
+    and legibility.is_visible(update.text)
 }
 
 spec fn fits_on_a_line(update: Update) -> Bool {
@@ -83,7 +84,7 @@ spec fn fits_on_a_line(update: Update) -> Bool {
 spec fn is_taken(entry: Entry, slots: Map<Form, Count>, form: Form, updates: [Update]) -> Bool {
   slot = slots.get(form) else return true
   quoted = entry.texts.get(slot) else return true
-  not catalog.is_visible(quoted.text.trim())
+  not legibility.is_visible(quoted.text.trim())
     or any update in updates { update.form == form and gives(entry, slots, update) }
 }
 

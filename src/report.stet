@@ -1,6 +1,7 @@
 // Words the verdict on each language. Counts have no separators, so they can be passed to `say`.
 import ./catalog { Catalog }
 import ./forms { Count }
+import ./legibility
 import ./review { Change, Gap, Loan, Review }
 import ./survey { Survey }
 import ./tables { Rule, Table }
@@ -83,7 +84,9 @@ pub spec fn has_every_text(rules: Table, texts: Catalog, language: Str) -> Bool 
 pub spec fn is_fit_for_players(rules: Table, texts: Catalog, language: Str) -> Bool {
   has_every_text(rules, texts, language) and every name in texts.names {
     every count: Count {
-      if texts.text(language, name, rules.form(count)) is some(text) { not catalog.is_broken(text) }
+      if texts.text(language, name, rules.form(count)) is some(text) {
+        not legibility.is_broken(text)
+      }
     }
   }
 }

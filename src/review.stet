@@ -1,6 +1,7 @@
 // What stands between one language and the launch.
 import ./catalog { Catalog }
 import ./forms { Count, Form }
+import ./legibility
 import ./regions
 import ./survey { Survey, Versions }
 import ./tables { Table }
@@ -87,10 +88,10 @@ fn find_unselected_rules(survey: Survey) -> List<Size> {
 
 fn flaw_of(text: Str?) -> Flaw? {
   claim (result == :missing) == (text is none)
-  claim (result == :broken) == (text is some(given) and catalog.is_broken(given))
+  claim (result == :broken) == (text is some(given) and legibility.is_broken(given))
 
   found = text else return :missing
-  if catalog.is_broken(found) { :broken } else { none }
+  if legibility.is_broken(found) { :broken } else { none }
 }
 
 spec fn Gap.is_true_of(self, rules: Table, texts: Catalog, language: Str) -> Bool {
@@ -177,8 +178,8 @@ pub fn Review.of(survey: Survey, texts: Catalog, language: Str) -> Review {
   claim result.is_ready() == every name in texts.names {
     every count: Count {
       texts.text(language, name, survey.versions.after.form(count)) is some(text)
-        and catalog.is_visible(text)
-        and not catalog.is_broken(text)
+        and legibility.is_visible(text)
+        and not legibility.is_broken(text)
     }
   }
 
