@@ -3,9 +3,9 @@ import cli
 import io
 import system
 import ./catalog { Catalog }
+import ./editing { EditableFile }
 import ./forms { Count, Form, max_count }
 import ./legacy { Legacy }
-import ./message_file { MessageFile }
 import ./old_choice
 import ./pairing { Choosers, Disagreement }
 import ./patterns { Pattern, PeriodTooLong }
@@ -305,13 +305,13 @@ spec fn was_delivered(po: cli.File, language: Str, delivery: Delivery) -> Bool {
   }
 }
 
-fn import_po(all_tables: Map<Text, Table>, messages: MessageFile, po: cli.File) -> u8 {
+fn import_po(all_tables: Map<Text, Table>, messages: EditableFile, po: cli.File) -> u8 {
   // The slots are paired with the language's own rules, and the texts are taken by that pairing.
   claim before pair_slots(_, rules, delivery, _) {
     all_tables.get(messages.language) == rules and was_delivered(po, messages.language, delivery)
   }
 
-  claim before MessageFile.updated(_, updates) {
+  claim before EditableFile.updated(_, updates) {
     any pair_slots(_, _, delivery, _) returned slots {
       po_import.are_taken_from(updates, delivery.entries, messages.texts.wordings(), slots)
     }
@@ -320,7 +320,7 @@ fn import_po(all_tables: Map<Text, Table>, messages: MessageFile, po: cli.File) 
   // It prints the updated message file, and nothing else.
   claim if succeeds {
     result == 0
-      and any MessageFile.updated(file, _) returned output {
+      and any EditableFile.updated(file, _) returned output {
         identical(file, messages) and io.printed() == output.bytes
       }
   }
@@ -398,7 +398,7 @@ fn main() -> u8 {
         and were_rules_loaded(rules, all_tables)
         and any io.read_text(path, _) returned text {
           path == messages.path()
-            and message_file.parse(text, language) returns parsed
+            and EditableFile.of(text, language) returns parsed
             and identical(parsed, file)
         }
     }
@@ -446,7 +446,7 @@ fn main() -> u8 {
         export_po(load(rules, rule_file.parse), load(messages, catalog.parse), source, language)
       :import(rules, messages, language, po) => import_po(
         load(rules, rule_file.parse),
-        load(messages, text => message_file.parse(text, language)),
+        load(messages, text => EditableFile.of(text, language)),
         po,
       )
     }

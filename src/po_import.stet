@@ -1,8 +1,8 @@
 // Decides whether a translator's PO file is accepted, and which of its texts are taken.
 import ./catalog { Wordings }
+import ./editing { Update }
 import ./forms { Count, Form }
 import ./legibility
-import ./message_file { Update }
 import ./plural_forms { PluralForms }
 import ./po_file { Entry, Quoted }
 import ./sections { Line, Mistake }

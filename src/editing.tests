@@ -1,7 +1,7 @@
 const coin = Update { name: "coins", form: :one, text: "new" }
 const life = Update { name: "lives", form: :few, text: "a = b" }
 
-fn updated(file: Str, updates: [Update]) -> Text { parse(file, "pl").updated(updates) }
+fn updated(file: Str, updates: [Update]) -> Text { EditableFile.of(file, "pl").updated(updates) }
 
 test "a text that differs replaces its line, even a blank one" {
   expect updated("[en]\ncoins.one=old\n[pl]\n\tcoins.one={each("old", "", "\u{200b}")} \n", [coin])

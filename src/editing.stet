@@ -7,7 +7,7 @@ pub data Update { name: Text, form: Form, text: Text }
 
 fn Update.line(self) -> Text { "{@name}.{@form.name} = {@text}" }
 
-pub type MessageFile {
+pub type EditableFile {
   pub readonly text: Text,
   pub readonly texts: Catalog,
   pub readonly language: Text,
@@ -46,7 +46,7 @@ fn line_numbers_in(section: Section) -> Map<(Text, Form), Int> {
 }
 
 // The line numbers are those of the language's own section, and of no other.
-spec fn MessageFile.is_placed_in(self, found: [Section]) -> Bool {
+spec fn EditableFile.is_placed_in(self, found: [Section]) -> Bool {
   if found.first_where(section => section.language == @language) is some(section) {
     are_numbers_in(@line_numbers, section) and @last_line_number == section.numbers().last()
   } else {
@@ -54,7 +54,7 @@ spec fn MessageFile.is_placed_in(self, found: [Section]) -> Bool {
   }
 }
 
-pub fn parse(text: Str, language: Str) -> MessageFile {
+pub fn EditableFile.of(text: Str, language: Str) -> EditableFile {
   claim if succeeds {
     result.text == text
       and result.language == language
@@ -66,8 +66,8 @@ pub fn parse(text: Str, language: Str) -> MessageFile {
   texts = catalog.parse(text)
   found = sections.split(text)
   section = found.first_where(section => section.language == language)
-    else return MessageFile { text, texts, language, line_numbers: Map(), last_line_number: none }
-  MessageFile {
+    else return EditableFile { text, texts, language, line_numbers: Map(), last_line_number: none }
+  EditableFile {
     text,
     texts,
     language,
@@ -78,18 +78,18 @@ pub fn parse(text: Str, language: Str) -> MessageFile {
 
 // The file is split at each LF, so a line keeps the CR of a CR LF. If the file ends with a line
 // ending, the last item is empty.
-fn MessageFile.lines(self) -> List<Text> { @text.split('\n').map(line => Text(line)) }
+fn EditableFile.lines(self) -> List<Text> { @text.split('\n').map(line => Text(line)) }
 
 fn carriage_return_of(line: Str) -> Str {
   if line.ends_with("\r") { "\r" } else { "" }
 }
 
-fn MessageFile.line_number(self, update: Update) -> Int? {
+fn EditableFile.line_number(self, update: Update) -> Int? {
   @line_numbers.get((update.name, update.form))
 }
 
 // Each line is as it was, unless it's the one that an update is for.
-spec fn MessageFile.are_replaced(self, lines: [Text], updates: [Update]) -> Bool {
+spec fn EditableFile.are_replaced(self, lines: [Text], updates: [Update]) -> Bool {
   lines.size == @lines().size and every at, line in lines {
     if updates.last_where(update => @line_number(update) == at + 1) is some(update) {
       line.starts_with(update.line())
@@ -99,7 +99,7 @@ spec fn MessageFile.are_replaced(self, lines: [Text], updates: [Update]) -> Bool
   }
 }
 
-fn MessageFile.replaced_lines(self, updates: [Update]) -> List<Text> {
+fn EditableFile.replaced_lines(self, updates: [Update]) -> List<Text> {
   claim @are_replaced(result, updates)
 
   var lines = @lines()
@@ -114,20 +114,20 @@ fn MessageFile.replaced_lines(self, updates: [Update]) -> List<Text> {
   lines
 }
 
-fn MessageFile.added_lines(self, updates: [Update]) -> List<Text> {
+fn EditableFile.added_lines(self, updates: [Update]) -> List<Text> {
   added = updates.filter(update => @line_number(update) is none).map(update => update.line())
   if added.is_empty() or @last_line_number is not none { return added }
   ["", "[{@language}]"] + added
 }
 
 // Returns the number of the line that new ones follow.
-fn MessageFile.insertion_point(self) -> Int {
+fn EditableFile.insertion_point(self) -> Int {
   if @last_line_number is some(number) { return number }
   lines = @lines()
   if lines.last() == "" { lines.size - 1 } else { lines.size }
 }
 
-fn MessageFile.updated_lines(self, updates: [Update]) -> List<Text> {
+fn EditableFile.updated_lines(self, updates: [Update]) -> List<Text> {
   // A line that no update is for stays as it is, though the last one may be given an ending.
   claim every at, line in @lines() {
     if not updates.any(update => @line_number(update) == at + 1) {
@@ -152,11 +152,11 @@ fn MessageFile.updated_lines(self, updates: [Update]) -> List<Text> {
   lines[..point] + added.map(line => line + ending) + lines[point..]
 }
 
-fn MessageFile.differs(self, update: Update) -> Bool {
+fn EditableFile.differs(self, update: Update) -> Bool {
   @texts.text(@language, update.name, update.form) != update.text
 }
 
-pub fn MessageFile.updated(self, updates: [Update]) -> Text {
+pub fn EditableFile.updated(self, updates: [Update]) -> Text {
   claim result == @updated_lines(updates.filter(update => @differs(update))).join("\n")
 
   // If the file has all of those texts already, it comes back byte for byte.
