@@ -1,6 +1,7 @@
 // Puts one language's new texts into a message file, and leaves every other line as it is.
 import ./catalog { Catalog }
 import ./forms { Form }
+import ./message_file
 import ./sections { Section }
 
 pub data Update { name: Text, form: Form, text: Text }
@@ -20,16 +21,16 @@ pub type EditableFile {
 spec fn has_text_line(section: Section, number: Int, name: Str, form: Form) -> Bool {
   any line in section.lines {
     line.number == number
-      and catalog.parse_entry(line) returns entry
-      and entry.name == name
-      and entry.form == form
+      and message_file.parse_line(line) returns parsed
+      and parsed.name == name
+      and parsed.form == form
   }
 }
 
 spec fn are_numbers_in(numbers: Map<(Text, Form), Int>, section: Section) -> Bool {
   (every key, number in numbers { has_text_line(section, number, key.0, key.1) })
     and every line in section.lines {
-      catalog.parse_entry(line) returns entry and numbers.has((entry.name, entry.form))
+      message_file.parse_line(line) returns parsed and numbers.has((parsed.name, parsed.form))
     }
 }
 
@@ -38,8 +39,8 @@ fn line_numbers_in(section: Section) -> Map<(Text, Form), Int> {
 
   var numbers = Map<(Text, Form), Int>()
   for line in section.lines {
-    entry = catalog.parse_entry(line)
-    numbers[(entry.name, entry.form)] = line.number
+    parsed = message_file.parse_line(line)
+    numbers[(parsed.name, parsed.form)] = line.number
   }
 
   numbers
@@ -58,12 +59,12 @@ pub fn EditableFile.of(text: Str, language: Str) -> EditableFile {
   claim if succeeds {
     result.text == text
       and result.language == language
-      and identical(result.texts, catalog.parse(text))
+      and identical(result.texts, message_file.parse(text))
   }
 
   claim if succeeds { result.is_placed_in(sections.split(text)) }
 
-  texts = catalog.parse(text)
+  texts = message_file.parse(text)
   found = sections.split(text)
   section = found.first_where(section => section.language == language)
     else return EditableFile { text, texts, language, line_numbers: Map(), last_line_number: none }

@@ -72,7 +72,7 @@ test "the updated file has the updates, and every other text that it had" (
   updates =
     wanted.map(((name, form), wording) => Update { name: name.name, form, text: wording.name })
   output = updated(file, updates)
-  (before, after) = (catalog.parse(file), catalog.parse(output))
+  (before, after) = (message_file.parse(file), message_file.parse(output))
   for code in Code.all {
     for name in Name.all {
       for form in Form.all {

@@ -6,6 +6,7 @@ import ./catalog { Catalog }
 import ./editing { EditableFile }
 import ./forms { Count, Form, max_count }
 import ./legacy { Legacy }
+import ./message_file
 import ./old_choice
 import ./pairing { Choosers, Disagreement }
 import ./patterns { Pattern, PeriodTooLong }
@@ -359,7 +360,7 @@ spec fn were_loaded(
   texts: Catalog,
 ) -> Bool {
   were_rules_loaded(rules, all_tables) and any io.read_text(path, _) returned file {
-    path == messages.path() and catalog.parse(file) returns parsed and identical(parsed, texts)
+    path == messages.path() and message_file.parse(file) returns parsed and identical(parsed, texts)
   }
 }
 
@@ -439,11 +440,21 @@ fn main() -> u8 {
     }
 
     match command {
-      :check(rules, messages) => check(load(rules, rule_file.parse), load(messages, catalog.parse))
-      :say(rules, messages, language, name, counts) =>
-        say(load(rules, rule_file.parse), load(messages, catalog.parse), language, name, counts)
-      :export(rules, messages, source, language) =>
-        export_po(load(rules, rule_file.parse), load(messages, catalog.parse), source, language)
+      :check(rules, messages) =>
+        check(load(rules, rule_file.parse), load(messages, message_file.parse))
+      :say(rules, messages, language, name, counts) => say(
+        load(rules, rule_file.parse),
+        load(messages, message_file.parse),
+        language,
+        name,
+        counts,
+      )
+      :export(rules, messages, source, language) => export_po(
+        load(rules, rule_file.parse),
+        load(messages, message_file.parse),
+        source,
+        language,
+      )
       :import(rules, messages, language, po) => import_po(
         load(rules, rule_file.parse),
         load(messages, text => EditableFile.of(text, language)),

@@ -1,3 +1,4 @@
+import ./message_file
 import ./samples { po_entry, po_header }
 
 const language_field = `"Language: pt_BR\n"`
@@ -14,7 +15,8 @@ fn entry(name: Str, texts: [Str]) -> Text { po_entry(name, "a", "b", texts) }
 fn outdated(entries: Str) -> Text { entries.replace(`msgid "a"`, `msgid "old"`) }
 
 fn wordings() -> Wordings {
-  catalog.parse("[en]\ncoins.one = a\ncoins.other = b\nlives.one = a\nlives.other = b").wordings()
+  message_file.parse("[en]\ncoins.one = a\ncoins.other = b\nlives.one = a\nlives.other = b")
+    .wordings()
 }
 
 fn taken(entries: Str) -> List<Text> {
@@ -125,7 +127,7 @@ test "an entry is taken, or else warned of, by whether its message still has its
     }
   }
 
-  ours = catalog.parse(file).wordings()
+  ours = message_file.parse(file).wordings()
   fields = po_header([language_field, `"Plural-Forms: nplurals=1; plural=0;\n"`])
   for id in Sentence.all {
     for plural_id in Sentence.all.map(sentence => some(sentence)) + [none] {

@@ -1,3 +1,4 @@
+import ./message_file
 import ./old_choice
 import ./rule_file
 
@@ -5,7 +6,7 @@ const polish = "[pl]\none: n = 1\nfew: n % 10 = 2..4 and n != 12..14\nmany: othe
 
 fn polish_review(messages: Str) -> Review {
   versions = Versions { before: old_choice.load("pl"), after: rule_file.parse(polish)["pl"] }
-  Review.of(Survey.of(versions), catalog.parse(messages), "pl")
+  Review.of(Survey.of(versions), message_file.parse(messages), "pl")
 }
 
 test "changes and unselected rules are listed, but don't hold a language back" {
