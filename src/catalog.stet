@@ -89,68 +89,3 @@ pub fn Catalog.is_borrowed(self, language: Str, name: Str, form: Form) -> Bool {
 
   @own_text(language, name, form) is none and @text(language, name, form) is not none
 }
-
-// Each message's visible texts, from every section and for every form.
-pub type Wordings = Map<Text, Set<Text>>
-
-spec fn Translation.has_wording(self, name: Str, text: Str) -> Bool {
-  legibility.is_visible(text) and any form: Form { @given(name, form) == text }
-}
-
-fn add_visible(edit found: Set<Text>, by_form: Map<Form, Text>) {
-  claim every text: Text {
-    found.has(text)
-      == ((old found).has(text)
-        or (legibility.is_visible(text) and any form: Form { by_form.get(form) == text }))
-  }
-
-  for _, text in by_form {
-    if legibility.is_visible(text) { found.add(text) }
-  }
-}
-
-fn Translation.add_wordings(self, edit wordings: Wordings) {
-  claim wordings.keys() == (old wordings).keys()
-  claim every name, found in wordings {
-    every text: Text {
-      found.has(text) == ((old wordings)[name].has(text) or @has_wording(name, text))
-    }
-  }
-
-  for name, by_form in @texts {
-    invariant wordings.keys() == (old wordings).keys()
-    invariant every done, found in wordings {
-      every text: Text {
-        found.has(text)
-          == ((old wordings)[done].has(text) or (not _rest.has(done) and @has_wording(done, text)))
-      }
-    }
-
-    add_visible(edit wordings[name], by_form)
-  }
-}
-
-pub fn Catalog.wordings(self) -> Wordings {
-  claim every name: Text { result.has(name) == @names.has(name) }
-  claim every name, found in result {
-    every text: Text {
-      found.has(text) == any _, translation in @translations { translation.has_wording(name, text) }
-    }
-  }
-
-  var wordings = Map.of(@names, name => (name, Set<Text>()))
-  for _, translation in @translations {
-    invariant every name: Text { wordings.has(name) == @names.has(name) }
-    invariant every name, found in wordings {
-      every text: Text {
-        found.has(text) == any language, done in @translations {
-          not _rest.has(language) and done.has_wording(name, text)
-        }
-      }
-    }
-
-    translation.add_wordings(edit wordings)
-  }
-
-  wordings
-}

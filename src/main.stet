@@ -17,6 +17,7 @@ import ./rule_file
 import ./sections { Mistake }
 import ./survey { Survey, Versions }
 import ./tables { Table }
+import ./wording
 
 // Chooses a game's plural forms by rule tables.
 type Command =
@@ -314,7 +315,7 @@ fn import_po(all_tables: Map<Text, Table>, messages: EditableFile, po: cli.File)
 
   claim before EditableFile.updated(_, updates) {
     any pair_slots(_, _, delivery, _) returned slots {
-      po_import.are_taken_from(updates, delivery.entries, messages.texts.wordings(), slots)
+      po_import.are_taken_from(updates, delivery.entries, wording.of(messages.texts), slots)
     }
   }
 
@@ -333,7 +334,7 @@ fn import_po(all_tables: Map<Text, Table>, messages: EditableFile, po: cli.File)
   rules = rules_for(all_tables, language)
   delivery = load(po, file => po_import.parse(file, language))
   slots = pair_slots(language, rules, delivery, po)
-  wordings = messages.texts.wordings()
+  wordings = wording.of(messages.texts)
   updates = delivery.updates(wordings, slots) catch e {
     fail Failure { problem: :bad_input, message: located(po, e) }
   }

@@ -1,3 +1,5 @@
+import ./wording
+
 test "a text is found by language, message and form" {
   catalog = parse("[en]\nshop.coins.one = %d = #1 \n[fr]\nlives.other=%d vies\n[ja]")
   expect catalog.names == ["shop.coins", "lives"]
@@ -86,7 +88,8 @@ test "a language has just the texts that are written for it or its base" (lines:
   for name in Name.all {
     named = lines.filter(line => line.name == name)
     wordings = Set.of(named.filter(line => line.wording.shows).map(line => Text(line.wording.text)))
-    expect catalog.wordings().get(name.text) == if named.is_empty() { none } else { some(wordings) }
+    expect wording.of(catalog).get(name.text)
+      == if named.is_empty() { none } else { some(wordings) }
   }
 
   for code in Code.all {

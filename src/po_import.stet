@@ -1,11 +1,11 @@
 // Decides whether a translator's PO file is accepted, and which of its texts are taken.
-import ./catalog { Wordings }
 import ./editing { Update }
 import ./forms { Count, Form }
 import ./legibility
 import ./plural_forms { PluralForms }
 import ./po_file { Entry, Quoted }
 import ./sections { Line, Mistake }
+import ./wording { Wordings }
 
 // `entries` leaves out the header.
 pub data Delivery { plural_forms: PluralForms, plural_forms_line: Int, entries: List<Entry> }
@@ -46,12 +46,12 @@ pub fn parse(file: Str, language: Str) -> Delivery {
     fail named.mistake("the Language is \"{named.text}\", and not {language}")
   }
 
-  wording = field(header, "Plural-Forms")
-  parsed = plural_forms.parse(wording.text) catch e {
-    fail wording.mistake("Plural-Forms: {e.message}")
+  declared = field(header, "Plural-Forms")
+  parsed = plural_forms.parse(declared.text) catch e {
+    fail declared.mistake("Plural-Forms: {e.message}")
   }
 
-  Delivery { plural_forms: parsed, plural_forms_line: wording.number, entries }
+  Delivery { plural_forms: parsed, plural_forms_line: declared.number, entries }
 }
 
 // Returns none for a text that shows nothing.

@@ -15,8 +15,9 @@ fn entry(name: Str, texts: [Str]) -> Text { po_entry(name, "a", "b", texts) }
 fn outdated(entries: Str) -> Text { entries.replace(`msgid "a"`, `msgid "old"`) }
 
 fn wordings() -> Wordings {
-  message_file.parse("[en]\ncoins.one = a\ncoins.other = b\nlives.one = a\nlives.other = b")
-    .wordings()
+  wording.of(
+    message_file.parse("[en]\ncoins.one = a\ncoins.other = b\nlives.one = a\nlives.other = b")
+  )
 }
 
 fn taken(entries: Str) -> List<Text> {
@@ -127,7 +128,7 @@ test "an entry is taken, or else warned of, by whether its message still has its
     }
   }
 
-  ours = message_file.parse(file).wordings()
+  ours = wording.of(message_file.parse(file))
   fields = po_header([language_field, `"Plural-Forms: nplurals=1; plural=0;\n"`])
   for id in Sentence.all {
     for plural_id in Sentence.all.map(sentence => some(sentence)) + [none] {
