@@ -42,8 +42,8 @@ table Problem  | exit_code: u8 {
 
 type Failure { problem: Problem, message: Text }
 
-fn located(file: cli.File, mistake: Mistake) -> Text {
-  "{file.text()}:{mistake.line_number}: {mistake.message}"
+fn located(file: cli.File, line_number: Int, message: Str) -> Text {
+  "{file.text()}:{line_number}: {message}"
 }
 
 fn load<T: Owned>(file: cli.File, parse: fn(Str) -> T fails Mistake) -> T {
@@ -51,7 +51,7 @@ fn load<T: Owned>(file: cli.File, parse: fn(Str) -> T fails Mistake) -> T {
 
   text = io.read_text(file.path()) catch e { fail Failure { problem: :bad_input, message: "{e}" } }
   parse(text) catch e {
-    fail Failure { problem: :bad_input, message: located(file, e) }
+    fail Failure { problem: :bad_input, message: located(file, e.line_number, e.message) }
   }
 }
 
@@ -294,8 +294,7 @@ fn pair_slots(language: Str, rules: Table, delivery: Delivery, po: cli.File) -> 
         "Plural-Forms gives {count} the slot {choosers.slot(count)}, which isn't below nplurals"
     }
 
-    mistake = Mistake { line_number: delivery.plural_forms_line, message }
-    fail Failure { problem: :bad_input, message: located(po, mistake) }
+    fail Failure { problem: :bad_input, message: located(po, delivery.plural_forms_line, message) }
   }
 }
 
@@ -336,11 +335,12 @@ fn import_po(all_tables: Map<Text, Table>, messages: EditableFile, po: cli.File)
   slots = pair_slots(language, rules, delivery, po)
   wordings = wording.of(messages.texts)
   updates = delivery.updates(wordings, slots) catch e {
-    fail Failure { problem: :bad_input, message: located(po, e) }
+    fail Failure { problem: :bad_input, message: located(po, e.line_number, e.message) }
   }
 
   for warning in delivery.warnings(wordings) {
-    Log.line("plurals: {system.unquoted_line(located(po, warning))}")
+    line = located(po, warning.line_number, warning.message)
+    Log.line("plurals: {system.unquoted_line(line)}")
   }
 
   print(messages.updated(updates))

@@ -113,17 +113,6 @@ fn updates_from(entry: Entry, name: Str, slots: Map<Form, Count>) -> List<Update
   updates
 }
 
-// Returns none if the entry isn't for one of our messages.
-fn name_among(entry: Entry, wordings: Wordings) -> Str? {
-  name = try entry.context
-  if wordings.has(name) { name } else { none }
-}
-
-// Whether the entry translates a sentence that isn't one of its message's current texts.
-fn is_out_of_date(entry: Entry, current: Set<Text>) -> Bool {
-  not current.has(entry.id) or (entry.plural_id is some(plural_id) and not current.has(plural_id))
-}
-
 // The translator is sure of the entry, and all that they translated is still its message's text.
 spec fn is_wanted(entry: Entry, wordings: Wordings) -> Bool {
   not entry.is_fuzzy
@@ -131,6 +120,24 @@ spec fn is_wanted(entry: Entry, wordings: Wordings) -> Bool {
     and wordings.get(name) is some(current)
     and current.has(entry.id)
     and if entry.plural_id is some(plural_id) { current.has(plural_id) } else { true }
+}
+
+// Whether an entry is taken, or why it's skipped. The cases hold its msgctxt.
+type Fate = taken(Str) | fuzzy(Str) | out_of_date(Str) | unknown_message(Str) | no_context
+
+// Whether the entry translates a sentence that isn't one of its message's current texts.
+fn is_out_of_date(entry: Entry, current: Set<Text>) -> Bool {
+  not current.has(entry.id) or (entry.plural_id is some(plural_id) and not current.has(plural_id))
+}
+
+// If there are several reasons to skip the entry, the first of these is given.
+fn fate_of(entry: Entry, wordings: Wordings) -> Fate {
+  claim (result is :taken(_)) == is_wanted(entry, wordings)
+
+  name = entry.context else return :no_context
+  current = wordings.get(name) else return :unknown_message(name)
+  if entry.is_fuzzy { return :fuzzy(name) }
+  if is_out_of_date(entry, current) { :out_of_date(name) } else { :taken(name) }
 }
 
 // The updates are the visible texts of the wanted entries, each under the form of its own slot.
@@ -157,13 +164,15 @@ pub fn Delivery.updates(self, wordings: Wordings, slots: Map<Form, Count>) -> Li
   for at, entry in @entries {
     invariant are_taken_from(updates, @entries[..at], wordings, slots)
 
-    name = name_among(entry, wordings) else continue
+    // Even an entry that's skipped counts as its message's one entry.
+    fate = fate_of(entry, wordings)
+    :taken(name) | :fuzzy(name) | :out_of_date(name) = fate else continue
     if seen.has(name) {
       fail mistake_in(entry, "there's already an entry for {name}")
     }
 
     seen.add(name)
-    if entry.is_fuzzy or is_out_of_date(entry, wordings[name]) { continue }
+    if fate is not :taken(_) { continue }
 
     if entry.texts.size != @plural_forms.slot_count {
       texts = entry.texts.size.with_noun("text", "texts")
@@ -176,16 +185,21 @@ pub fn Delivery.updates(self, wordings: Wordings, slots: Map<Form, Count>) -> Li
   updates
 }
 
-fn warning_for(entry: Entry, wordings: Wordings) -> Mistake? {
-  name = entry.context
-    else return mistake_in(entry, "skipped, as the entry for \"{entry.id}\" has no msgctxt")
-  current =
-    wordings.get(name) else return mistake_in(entry, "skipped, as there's no message named {name}")
-  if entry.is_fuzzy or not is_out_of_date(entry, current) { return none }
-  mistake_in(entry, "skipped, as the entry for {name} is out of date")
+// Unlike a Mistake, this doesn't refuse the file.
+pub data Warning { line_number: Int, message: Text }
+
+fn warning_for(entry: Entry, fate: Fate) -> Warning? {
+  reason: Text = match fate {
+    :taken(_) | :fuzzy(_) => return none
+    :out_of_date(name) => "the entry for {name} is out of date"
+    :unknown_message(name) => "there's no message named {name}"
+    :no_context => "the entry for \"{entry.id}\" has no msgctxt"
+  }
+
+  Warning { line_number: entry.line_number, message: "skipped, as {reason}" }
 }
 
 // Returns a warning for each entry that's skipped, apart from our own messages' fuzzy ones.
-pub fn Delivery.warnings(self, wordings: Wordings) -> List<Mistake> {
-  @entries.filter_map(entry => warning_for(entry, wordings))
+pub fn Delivery.warnings(self, wordings: Wordings) -> List<Warning> {
+  @entries.filter_map(entry => warning_for(entry, fate_of(entry, wordings)))
 }

@@ -100,8 +100,8 @@ test "a msgid has to be exact, even in its spaces" {
 test "each entry that isn't for one of our messages is warned of" {
   entries = entry("coins", ["a"]) + entry("Coins", ["a"]) + `msgid "lives" msgstr "a"`
   expect delivery(entries).warnings(wordings()) == [
-    Mistake { line_number: 9, message: "skipped, as there's no message named Coins" },
-    Mistake { line_number: 13, message: `skipped, as the entry for "lives" has no msgctxt` },
+    Warning { line_number: 9, message: "skipped, as there's no message named Coins" },
+    Warning { line_number: 13, message: `skipped, as the entry for "lives" has no msgctxt` },
   ]
 }
 
