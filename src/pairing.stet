@@ -19,12 +19,7 @@ pub fn Choosers.pattern(self) -> Pattern {
     }
   }
 
-  ours = @rules.pattern()
-  theirs = @plural_forms.formula.pattern()
-  Pattern {
-    thresholds: ours.thresholds + theirs.thresholds,
-    divisors: ours.divisors + theirs.divisors,
-  }
+  @rules.pattern().joined(@plural_forms.formula.pattern())
 }
 
 // The most comparisons that it takes to find a count's form and its slot.

@@ -15,6 +15,17 @@ pub spec fn Pattern.are_alike(self, a: Count, b: Count) -> Bool {
     and (every divisor in @divisors { a % divisor == b % divisor })
 }
 
+// Returns all that two choices look at between them.
+pub fn Pattern.joined(self, other: Pattern) -> Pattern {
+  claim every a: Count {
+    every b: Count {
+      result.are_alike(a, b) == (@are_alike(a, b) and other.are_alike(a, b))
+    }
+  }
+
+  Pattern { thresholds: @thresholds + other.thresholds, divisors: @divisors + other.divisors }
+}
+
 // The remainders don't repeat within the counts that there are.
 pub data PeriodTooLong {}
 

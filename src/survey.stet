@@ -33,11 +33,7 @@ pub fn Versions.pattern(self) -> Pattern {
 
   after = @after.pattern()
   choice = @before else return after
-  before = choice.pattern()
-  Pattern {
-    thresholds: before.thresholds + after.thresholds,
-    divisors: before.divisors + after.divisors,
-  }
+  choice.pattern().joined(after)
 }
 
 spec fn Versions.are_examples(self, firsts: Map<Outcome, Count>) -> Bool {
