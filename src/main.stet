@@ -42,17 +42,21 @@ table Problem  | exit_code: u8 {
 
 type Failure { problem: Problem, message: Text }
 
+fn bad_input(take message: Text) -> Failure { Failure { problem: :bad_input, message } }
+
 fn located(file: cli.File, line_number: Int, message: Str) -> Text {
   "{file.text()}:{line_number}: {message}"
+}
+
+fn bad_file(file: cli.File, mistake: Mistake) -> Failure {
+  bad_input(located(file, mistake.line_number, mistake.message))
 }
 
 fn load<T: Owned>(file: cli.File, parse: fn(Str) -> T fails Mistake) -> T {
   claim if fails { fails Failure { problem: :bad_input, .. } }
 
-  text = io.read_text(file.path()) catch e { fail Failure { problem: :bad_input, message: "{e}" } }
-  parse(text) catch e {
-    fail Failure { problem: :bad_input, message: located(file, e.line_number, e.message) }
-  }
+  text = io.read_text(file.path()) catch e { fail bad_input("{e}") }
+  parse(text) catch e { fail bad_file(file, e) }
 }
 
 // Other ways of printing choose the exit code themselves when output is lost.
@@ -118,7 +122,7 @@ fn survey_language(language: Str, rules: Table) -> Survey {
         "the old module's choice for {wrong.count} contradicts its threshold and divisors"
     }
 
-    fail Failure { problem: :bad_input, message: "{language}: {message}" }
+    fail bad_input("{language}: {message}")
   }
 }
 
@@ -170,8 +174,7 @@ fn check(all_tables: Map<Text, Table>, texts: Catalog) -> u8 {
 }
 
 fn rules_for(all_tables: Map<Text, Table>, language: Str) -> read Table {
-  all_tables.get(language)
-    else fail Failure { problem: :bad_input, message: "there are no rules for {language}" }
+  all_tables.get(language) else fail bad_input("there are no rules for {language}")
 }
 
 fn text_for(rules: Table, texts: Catalog, language: Str, name: Str, count: Count) -> Str {
@@ -218,9 +221,7 @@ fn say(
   }
 
   chooser = rules_for(all_tables, language)
-  if not texts.names.has(name) {
-    fail Failure { problem: :bad_input, message: "there's no message named {name}" }
-  }
+  if not texts.names.has(name) { fail bad_input("there's no message named {name}") }
 
   var output = ""
   for at, count in counts {
@@ -261,7 +262,7 @@ fn export_po(all_tables: Map<Text, Table>, texts: Catalog, source: Str, language
     warn_if_slow(language, rules.pattern(), rules.comparisons())
     po_export.file(rules, texts, language, originals)
   } catch PeriodTooLong {} {
-    fail Failure { problem: :bad_input, message: "{language}: {period_too_long}" }
+    fail bad_input("{language}: {period_too_long}")
   }
 
   print(output)
@@ -294,7 +295,7 @@ fn pair_slots(language: Str, rules: Table, delivery: Delivery, po: cli.File) -> 
         "Plural-Forms gives {count} the slot {choosers.slot(count)}, which isn't below nplurals"
     }
 
-    fail Failure { problem: :bad_input, message: located(po, delivery.plural_forms_line, message) }
+    fail bad_input(located(po, delivery.plural_forms_line, message))
   }
 }
 
@@ -334,9 +335,7 @@ fn import_po(all_tables: Map<Text, Table>, messages: EditableFile, po: cli.File)
   delivery = load(po, file => po_import.parse(file, language))
   slots = pair_slots(language, rules, delivery, po)
   wordings = wording.of(messages.texts)
-  updates = delivery.updates(wordings, slots) catch e {
-    fail Failure { problem: :bad_input, message: located(po, e.line_number, e.message) }
-  }
+  updates = delivery.updates(wordings, slots) catch e { fail bad_file(po, e) }
 
   for warning in delivery.warnings(wordings) {
     line = located(po, warning.line_number, warning.message)
