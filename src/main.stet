@@ -75,7 +75,9 @@ fn print_help(lines: [LogLine]) -> u8 {
   0
 }
 
-const period_too_long = "the divisors' least common multiple is above the largest count"
+fn period_too_long(subject: Str) -> Failure {
+  bad_input("{subject}: the divisors' least common multiple is above the largest count")
+}
 
 // This many take up to about a second.
 const slow_comparisons = 100_000_000
@@ -86,6 +88,24 @@ fn warn_if_slow(language: Str, pattern: Pattern, comparisons: Int) {
     counts = "{cover.size()} counts to try (period {cover.period})"
     work = "{counts}, with up to {comparisons.with_noun("comparison", "comparisons")} each"
     Log.line("plurals: {language}: this may be slow: {system.unquoted_line(work)}")
+  }
+}
+
+// Runs `work`, which tries the counts that cover the pattern. The user is warned first if that's
+// slow. If the period is too long, the refusal is about the language, unless another subject is
+// given. It's inline so that a caller's claims can see the calls that `work` makes.
+inline fn try_counts<T: Owned, E>(
+  language: Str,
+  pattern: Pattern,
+  comparisons: Int,
+  work: fn() -> T fails PeriodTooLong | E,
+  subject: Str? = none,
+) -> T {
+  {
+    warn_if_slow(language, pattern, comparisons)
+    work()
+  } catch PeriodTooLong {} {
+    fail period_too_long(subject else language)
   }
 }
 
@@ -111,19 +131,18 @@ fn survey_language(language: Str, rules: Table) -> Survey {
     }
   }
 
-  {
-    versions = Versions { before: old_choice.load(language), after: rules }
-    warn_if_slow(language, versions.pattern(), rules.comparisons())
-    Survey.of(versions)
-  } catch e {
-    message = match e {
-      PeriodTooLong(_) => period_too_long
-      old_choice.WrongDeclaration(wrong) =>
-        "the old module's choice for {wrong.count} contradicts its threshold and divisors"
+  before = old_choice.load(language) catch e {
+    fail match e {
+      PeriodTooLong(_) => period_too_long(language)
+      old_choice.WrongDeclaration(wrong) => {
+        choice = "the old module's choice for {wrong.count}"
+        bad_input("{language}: {choice} contradicts its threshold and divisors")
+      }
     }
-
-    fail bad_input("{language}: {message}")
   }
+
+  versions = Versions { before, after: rules }
+  try_counts(language, versions.pattern(), rules.comparisons(), () => Survey.of(versions))
 }
 
 // Each survey compares a language's own rules with the old module's choice for that language.
@@ -258,12 +277,9 @@ fn export_po(all_tables: Map<Text, Table>, texts: Catalog, source: Str, language
     plural: text_for(source_rules, texts, source, name, 2),
   })
 
-  output = {
-    warn_if_slow(language, rules.pattern(), rules.comparisons())
+  output = try_counts(language, rules.pattern(), rules.comparisons(), () => {
     po_export.file(rules, texts, language, originals)
-  } catch PeriodTooLong {} {
-    fail bad_input("{language}: {period_too_long}")
-  }
+  })
 
   print(output)
   0
@@ -284,14 +300,16 @@ fn pair_slots(language: Str, rules: Table, delivery: Delivery, po: cli.File) -> 
   claim if fails { Choosers.pair failed or patterns.period_of failed }
 
   choosers = Choosers { rules, plural_forms: delivery.plural_forms }
-  {
-    warn_if_slow(language, choosers.pattern(), choosers.comparisons())
-    choosers.pair()
-  } catch e {
-    message = match e {
-      PeriodTooLong(_) => "{language}: {period_too_long}"
-      Disagreement(:clash(count)) => "Plural-Forms disagrees with the rules, first at {count}"
-      Disagreement(:slot_too_high(count)) =>
+  try_counts(
+    language,
+    choosers.pattern(),
+    choosers.comparisons(),
+    () => choosers.pair(),
+    subject: located(po, delivery.plural_forms_line, language),
+  ) catch Disagreement(found) {
+    message = match found {
+      :clash(count) => "Plural-Forms disagrees with the rules, first at {count}"
+      :slot_too_high(count) =>
         "Plural-Forms gives {count} the slot {choosers.slot(count)}, which isn't below nplurals"
     }
 
