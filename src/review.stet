@@ -75,12 +75,12 @@ fn find_changes(survey: Survey) -> List<Change> {
 fn find_unselected_rules(survey: Survey) -> List<Size> {
   claim every position: Size {
     result.has(position)
-      == (position < survey.versions.after.rules.size and not survey.is_selected(position))
+      == (position < survey.versions.after.rules.size and not survey.is_rule_selected(position))
   }
 
   var positions = List<Size>()
   for position in 0..survey.versions.after.rules.size {
-    if not survey.is_selected(position) { positions.push(position) }
+    if not survey.is_rule_selected(position) { positions.push(position) }
   }
 
   positions
@@ -136,13 +136,9 @@ fn find_gaps(survey: Survey, texts: Catalog, language: Str) -> List<Gap> {
   Form.all.flat_map(form => gaps_in(form, survey, texts, language)).sorted_by(gap => Int(gap.flaw))
 }
 
-spec fn is_needed(form: Form, rules: Table) -> Bool {
-  any count: Count { rules.form(count) == form }
-}
-
 fn borrowed_in(form: Form, survey: Survey, texts: Catalog, language: Str) -> Size {
   claim result
-    == if is_needed(form, survey.versions.after) {
+    == if survey.versions.after.needs(form) {
       texts.names.count(name => texts.is_borrowed(language, name, form))
     } else {
       0

@@ -9,10 +9,6 @@ const example_count = 3
 // `examples` has the three smallest counts that select the form, or all of them if there are fewer.
 pub data Slot { form: Form, examples: List<Count> }
 
-pub spec fn is_selected(rules: Table, form: Form) -> Bool {
-  any count: Count { rules.form(count) == form }
-}
-
 // Returns the first few counts in the cover for each form that has any.
 fn first_tried(rules: Table, cover: Cover) -> Map<Form, List<Count>> {
   claim every range in cover.ranges {
@@ -21,7 +17,7 @@ fn first_tried(rules: Table, cover: Cover) -> Map<Form, List<Count>> {
     }
   }
 
-  claim every form, _ in result { is_selected(rules, form) }
+  claim every form, _ in result { rules.needs(form) }
 
   var firsts = Map<Form, List<Count>>()
   for range in cover.ranges {
@@ -47,13 +43,13 @@ fn smallest_counts(rules: Table, form: Form, tried: [Count], period: Divisor) ->
 
 pub fn slots_of(rules: Table) -> List<Slot> {
   claim if succeeds {
-    result.map(slot => slot.form) == Form.all.filter(form => is_selected(rules, form))
+    result.map(slot => slot.form) == Form.all.filter(form => rules.needs(form))
   }
 
   cover = rules.pattern().cover()
   firsts = first_tried(rules, cover)
   prove every count: Count { firsts.has(rules.form(count)) }
-  prove every form: Form { firsts.has(form) == is_selected(rules, form) }
+  prove every form: Form { firsts.has(form) == rules.needs(form) }
   Form.all
     .filter(form => firsts.has(form))
     .map(form => Slot { form, examples: smallest_counts(rules, form, firsts[form], cover.period) })

@@ -117,7 +117,7 @@ pub fn Survey.highest(self) -> Count {
 }
 
 // Whether any count selects the rule at this position.
-pub fn Survey.is_selected(self, rule: Size) -> Bool {
+pub fn Survey.is_rule_selected(self, rule: Size) -> Bool {
   claim result == any count: Count { @versions.after.select(count) == rule }
 
   @firsts.any((outcome, _) => outcome.rule == rule)

@@ -46,5 +46,7 @@ test "a rule isn't selected if it's impossible or hidden" {
   ]
 
   survey = survey_of("xx", rules.join("\n"))
-  for position in 0..6 { expect survey.is_selected(position) == (position is 0 | 4) }
+  for position in 0..6 {
+    expect survey.is_rule_selected(position) == (position is 0 | 4)
+  }
 }

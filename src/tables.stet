@@ -55,6 +55,11 @@ pub fn Table.form(self, count: Count) -> Form {
   @rules[@select(count)].form
 }
 
+// A form is needed, and so are its texts, if some count selects it.
+pub spec fn Table.needs(self, form: Form) -> Bool {
+  any count: Count { @form(count) == form }
+}
+
 fn Relation.thresholds(self) -> List<Count> {
   if @divisor is not none { return [] }
   @ranges.map(range => range.low) + @ranges.filter_map(range => range.high.checked_add(1))
