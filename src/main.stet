@@ -12,6 +12,7 @@ import ./pairing { Choosers, Disagreement }
 import ./patterns { Pattern, PeriodTooLong }
 import ./po_export { Original }
 import ./po_import { Delivery }
+import ./readiness
 import ./report { Report }
 import ./rule_file
 import ./sections { Mistake }
@@ -165,16 +166,11 @@ fn survey_all(all_tables: Map<Text, Table>) -> Map<Text, Survey> {
   surveys
 }
 
-spec fn can_launch(all_tables: Map<Text, Table>, texts: Catalog) -> Bool {
-  (every language in texts.languages() { all_tables.has(language) })
-    and every language, rules in all_tables { report.is_fit_for_players(rules, texts, language) }
-}
-
 fn check(all_tables: Map<Text, Table>, texts: Catalog) -> u8 {
   // It gives 0 just when no player, in any language of either file, could meet a missing or broken
   // message.
   claim if succeeds {
-    result == if can_launch(all_tables, texts) { 0 } else { 1 }
+    result == if readiness.is_every_language_ready(all_tables, texts) { 0 } else { 1 }
   }
 
   claim never fails Failure { problem: :untranslated, .. }
@@ -228,9 +224,10 @@ fn say(
       and texts.text(language, name, rules.form(count)) == text
   }
 
-  // In a language that `check` calls ready, only lost output can keep a message from being said.
+  // If a language has no missing text, only lost output can keep a message from being said. That
+  // covers each one that `check` calls ready, and also one that's only held back by a broken text.
   claim if all_tables.get(language) is some(rules)
-      and report.has_every_text(rules, texts, language)
+      and readiness.has_no_missing_text(rules, texts, language)
       and texts.names.has(name) {
     succeeds or fails Failure { problem: :lost_output, .. }
   }

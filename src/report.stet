@@ -1,10 +1,9 @@
 // Words the verdict on each language. Counts have no separators, so they can be passed to `say`.
 import ./catalog { Catalog }
-import ./forms { Count }
-import ./legibility
+import ./readiness
 import ./review { Change, Gap, Loan, Review }
 import ./survey { Survey }
-import ./tables { Rule, Table }
+import ./tables { Rule }
 
 // `details` has an indented line for each finding.
 pub data Verdict { language: Text, is_ready: Bool, details: Text }
@@ -73,27 +72,9 @@ fn details_of(language: Str, survey: Survey, findings: Review) -> Text {
   details
 }
 
-// Whether a player would see every message at every count.
-pub spec fn has_every_text(rules: Table, texts: Catalog, language: Str) -> Bool {
-  every name in texts.names {
-    every count: Count { texts.text(language, name, rules.form(count)) is not none }
-  }
-}
-
-// Whether, besides, no count would show them a broken one.
-pub spec fn is_fit_for_players(rules: Table, texts: Catalog, language: Str) -> Bool {
-  has_every_text(rules, texts, language) and every name in texts.names {
-    every count: Count {
-      if texts.text(language, name, rules.form(count)) is some(text) {
-        not legibility.is_broken(text)
-      }
-    }
-  }
-}
-
 fn Verdict.of(language: Str, survey: Survey, texts: Catalog) -> Verdict {
   claim result.language == language
-  claim result.is_ready == is_fit_for_players(survey.versions.after, texts, language)
+  claim result.is_ready == readiness.has_no_flawed_text(survey.versions.after, texts, language)
   claim result.details == details_of(language, survey, Review.of(survey, texts, language))
 
   findings = Review.of(survey, texts, language)
@@ -104,17 +85,12 @@ fn Verdict.of(language: Str, survey: Survey, texts: Catalog) -> Verdict {
   }
 }
 
-pub spec fn is_launchable(language: Str, surveys: Map<Text, Survey>, texts: Catalog) -> Bool {
-  surveys.get(language) is some(survey)
-    and is_fit_for_players(survey.versions.after, texts, language)
-}
-
 pub fn Report.of(surveys: Map<Text, Survey>, texts: Catalog) -> Report {
   // Every language of either file gets a verdict, and no other does.
   claim result.verdicts.map(verdict => verdict.language)
     == surveys.keys() + texts.languages().filter(language => not surveys.has(language))
   claim every verdict in result.verdicts {
-    verdict.is_ready == is_launchable(verdict.language, surveys, texts)
+    verdict.is_ready == readiness.is_language_ready(verdict.language, surveys, texts)
   }
 
   claim every verdict in result.verdicts {
