@@ -1,7 +1,7 @@
 // Words the verdict on each language. Counts have no separators, so they can be passed to `say`.
 import ./catalog { Catalog }
 import ./readiness
-import ./review { Change, Gap, Loan, Review }
+import ./review { Change, FlawedText, Loan, Review }
 import ./survey { Survey }
 import ./tables { Rule }
 
@@ -28,10 +28,10 @@ fn unselected_line(rules: [Rule], position: Size) -> Text {
   "  never selected: the rule for {rule.form.name} on line {rule.line_number}\n"
 }
 
-fn gap_line(gap: Gap) -> Text {
-  claim result.starts_with("  {gap.flaw.name} text: "), result.ends_with(" {gap.count}\n")
+fn flawed_line(flawed: FlawedText) -> Text {
+  claim result.starts_with("  {flawed.flaw.name} text: "), result.ends_with(" {flawed.count}\n")
 
-  "  {gap.flaw.name} text: {gap.name}.{gap.form.name}, first needed at {gap.count}\n"
+  "  {flawed.flaw.name} text: {flawed.name}.{flawed.form.name}, first needed at {flawed.count}\n"
 }
 
 fn loan_line(loan: Loan) -> Text {
@@ -56,7 +56,7 @@ fn details_of(language: Str, survey: Survey, findings: Review) -> Text {
       + findings.unselected_rules.flat_map(
         at => unselected_line(survey.versions.after.rules, at).bytes
       )
-      + findings.gaps.flat_map(gap => gap_line(gap).bytes)
+      + findings.flawed_texts.flat_map(flawed => flawed_line(flawed).bytes)
       + (if findings.loan is some(loan) { loan_line(loan).bytes } else { [] })
 
   var details = range_line(survey)
@@ -67,7 +67,7 @@ fn details_of(language: Str, survey: Survey, findings: Review) -> Text {
     findings.unselected_rules,
     at => unselected_line(survey.versions.after.rules, at),
   )
-  add_each(edit details, findings.gaps, gap => gap_line(gap))
+  add_each(edit details, findings.flawed_texts, flawed => flawed_line(flawed))
   if findings.loan is some(loan) { details += loan_line(loan) }
   details
 }

@@ -1,4 +1,5 @@
-// What stands between one language and the launch.
+// What `check` finds out about one language. Only a flawed text holds it back. Its changes, its
+// unselected rules and its loan are just reported.
 import ./catalog { Catalog }
 import ./forms { Count, Form }
 import ./legibility
@@ -6,12 +7,13 @@ import ./regions
 import ./survey { Survey, Versions }
 import ./tables { Table }
 
-// Why a text isn't fit for players. The report lists them in this order, and by these names.
+// What's wrong with a text that some count needs. The report lists them in this order, and by these
+// names.
 pub type Flaw = missing | broken
 
 // In both of these, `count` is the smallest one that causes it.
 pub data Change { was: Form, now: Form, count: Count }
-pub data Gap { flaw: Flaw, name: Text, form: Form, count: Count }
+pub data FlawedText { flaw: Flaw, name: Text, form: Form, count: Count }
 
 // The texts that a regional language borrows, and that some count needs.
 pub data Loan { base: Text, text_count: Int }
@@ -19,11 +21,11 @@ pub data Loan { base: Text, text_count: Int }
 pub type Review {
   pub readonly changes: List<Change>,
   pub readonly unselected_rules: List<Size>,  // positions in the table
-  pub readonly gaps: List<Gap>,
+  pub readonly flawed_texts: List<FlawedText>,
   pub readonly loan: Loan?,
 }
 
-pub fn Review.is_ready(self) -> Bool { @gaps.is_empty() }
+pub fn Review.is_ready(self) -> Bool { @flawed_texts.is_empty() }
 
 spec fn Change.is_true_of(self, versions: Versions) -> Bool {
   @was != @now and versions.changes(@count, @was, @now) and every count: Count {
@@ -94,7 +96,7 @@ fn flaw_of(text: Str?) -> Flaw? {
   if legibility.is_broken(found) { :broken } else { none }
 }
 
-spec fn Gap.is_true_of(self, rules: Table, texts: Catalog, language: Str) -> Bool {
+spec fn FlawedText.is_true_of(self, rules: Table, texts: Catalog, language: Str) -> Bool {
   texts.names.has(@name)
     and flaw_of(texts.text(language, @name, @form)) == @flaw
     and rules.form(@count) == @form
@@ -103,20 +105,20 @@ spec fn Gap.is_true_of(self, rules: Table, texts: Catalog, language: Str) -> Boo
     }
 }
 
-spec fn lists_gap(gaps: [Gap], name: Str, form: Form) -> Bool {
-  any gap in gaps { gap.name == name and gap.form == form }
+spec fn lists_text(flawed_texts: [FlawedText], name: Str, form: Form) -> Bool {
+  any flawed in flawed_texts { flawed.name == name and flawed.form == form }
 }
 
-fn gaps_in(form: Form, survey: Survey, texts: Catalog, language: Str) -> List<Gap> {
-  claim every gap in result { gap.is_true_of(survey.versions.after, texts, language) }
+fn flawed_texts_in(form: Form, survey: Survey, texts: Catalog, language: Str) -> List<FlawedText> {
+  claim every flawed in result { flawed.is_true_of(survey.versions.after, texts, language) }
   claim if survey.first_with(form) is not none {
     every name in texts.names {
-      if flaw_of(texts.text(language, name, form)) is not none { lists_gap(result, name, form) }
+      if flaw_of(texts.text(language, name, form)) is not none { lists_text(result, name, form) }
     }
   }
 
   count = survey.first_with(form) else return []
-  texts.names.filter_map(name => Gap {
+  texts.names.filter_map(name => FlawedText {
     flaw: try flaw_of(texts.text(language, name, form)),
     name,
     form,
@@ -124,16 +126,18 @@ fn gaps_in(form: Form, survey: Survey, texts: Catalog, language: Str) -> List<Ga
   })
 }
 
-fn find_gaps(survey: Survey, texts: Catalog, language: Str) -> List<Gap> {
-  claim every gap in result { gap.is_true_of(survey.versions.after, texts, language) }
+fn find_flawed_texts(survey: Survey, texts: Catalog, language: Str) -> List<FlawedText> {
+  claim every flawed in result { flawed.is_true_of(survey.versions.after, texts, language) }
   claim every name in texts.names {
     every count: Count {
       flaw_of(texts.text(language, name, survey.versions.after.form(count))) is none
-        or lists_gap(result, name, survey.versions.after.form(count))
+        or lists_text(result, name, survey.versions.after.form(count))
     }
   }
 
-  Form.all.flat_map(form => gaps_in(form, survey, texts, language)).sorted_by(gap => Int(gap.flaw))
+  Form.all
+    .flat_map(form => flawed_texts_in(form, survey, texts, language))
+    .sorted_by(flawed => Int(flawed.flaw))
 }
 
 fn borrowed_in(form: Form, survey: Survey, texts: Catalog, language: Str) -> Size {
@@ -161,7 +165,8 @@ fn find_loan(survey: Survey, texts: Catalog, language: Str) -> Loan? {
 }
 
 pub fn Review.of(survey: Survey, texts: Catalog, language: Str) -> Review {
-  claim result.changes == find_changes(survey), result.gaps == find_gaps(survey, texts, language)
+  claim result.changes == find_changes(survey),
+    result.flawed_texts == find_flawed_texts(survey, texts, language)
   claim result.loan == find_loan(survey, texts, language)
   claim every position: Size {
     result.unselected_rules.has(position)
@@ -179,12 +184,15 @@ pub fn Review.of(survey: Survey, texts: Catalog, language: Str) -> Review {
     }
   }
 
-  gaps = find_gaps(survey, texts, language)
-  prove if not gaps.is_empty() { gaps[0].is_true_of(survey.versions.after, texts, language) }
+  flawed_texts = find_flawed_texts(survey, texts, language)
+  prove if not flawed_texts.is_empty() {
+    flawed_texts[0].is_true_of(survey.versions.after, texts, language)
+  }
+
   Review {
     changes: find_changes(survey),
     unselected_rules: find_unselected_rules(survey),
-    gaps,
+    flawed_texts,
     loan: find_loan(survey, texts, language),
   }
 }

@@ -17,14 +17,15 @@ test "changes and unselected rules are listed, but don't hold a language back" {
   expect review.is_ready()
 }
 
-test "text for a form that nothing selects doesn't fill a gap" {
+test "text for a form that nothing selects doesn't stand in for a missing one" {
   review = polish_review("[pl]\ncoins.one = a\ncoins.two = b\ncoins.few = c\ncoins.other = d")
-  expect review.gaps == [Gap { flaw: :missing, name: "coins", form: :many, count: 0 }]
+  expect review.flawed_texts
+    == [FlawedText { flaw: :missing, name: "coins", form: :many, count: 0 }]
   expect not review.is_ready()
 }
 
 test "a message that only another language has is needed in every reachable form" {
   review = polish_review("[en]\nlives.other = a")
-  expect review.gaps.map(gap => "{gap.name}.{gap.form.name} {gap.count}")
+  expect review.flawed_texts.map(flawed => "{flawed.name}.{flawed.form.name} {flawed.count}")
     == ["lives.one 1", "lives.few 2", "lives.many 0"]
 }
