@@ -37,6 +37,7 @@ fn flawed_line(flawed: FlawedText) -> Text {
 fn loan_line(loan: Loan) -> Text {
   claim result.starts_with("  borrowed: {loan.text_count} "), result.ends_with(" {loan.base}\n")
 
+  // `with_noun` would write "1,000 texts", and the number in this line has no separators.
   noun = if loan.text_count == 1 { "text" } else { "texts" }
   "  borrowed: {loan.text_count} {noun} from {loan.base}\n"
 }
@@ -125,6 +126,7 @@ fn Verdict.text(self) -> Text {
   "{@language}: {if @is_ready { "ready" } else { "not ready" }}\n{@details}"
 }
 
+// Unlike the report's other numbers, the total has separators, as in "1000 of 1,000 languages".
 fn summary(ready: Size, languages: Size) -> Text {
   "{ready} of {languages.with_noun("language", "languages")} ready\n"
 }
