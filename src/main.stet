@@ -94,8 +94,8 @@ fn warn_if_slow(language: Str, pattern: Pattern, comparisons: Int) {
 
 // Runs `work`, which tries the counts that cover the pattern. The user is warned first if that's
 // slow. If the period is too long, the refusal is about the language, unless another subject is
-// given. It's inline so that a caller's claims can see the calls that `work` makes.
-inline fn try_counts<T: Owned, E>(
+// given.
+fn try_counts<T: Owned, E>(
   language: Str,
   pattern: Pattern,
   comparisons: Int,
