@@ -2,18 +2,16 @@
 
 A game has to say "1 coin" and "22 coins" in languages with up to six plural forms. Its old C
 module, in legacy/, hard-codes the choice of form and fills in the message. This command keeps the
-C filling, takes the choice from a rule file, and tells you what the switch changes and which
+C filling, and takes the choice from a rule file. It tells you what that switch changes, and which
 translations are missing or broken, for every count from 0 to 9,223,372,036,854,775,807. It also
 sends texts to translators as PO files, and takes them back.
 
 ## Running it
-Building needs a C compiler. Keep the folder plurals.foreign beside the program.
+You need Stet and a C compiler to build it. If you move the program, keep the folder plurals.foreign
+beside it. Its main job is to check a rule file and a message file before a launch. This checks the
+example, from the project's top:
 
     $ stet build -o tmp/plurals
-    $ tmp/plurals say example/rules.txt example/messages.txt pl coins 1 21 22
-    1 moneta
-    21 monet
-    22 monety
     $ tmp/plurals check example/rules.txt example/messages.txt
     en: ready
       counts 0 to 2 cover every case (period 1)
@@ -33,11 +31,77 @@ Building needs a C compiler. Keep the folder plurals.foreign beside the program.
       missing text: coins.two, first needed at 2
     3 of 5 languages ready
 
-It exits with 0 if all is well, 1 if a language isn't ready or `say` or `export` lacks a text, 2 for
-bad input, and 3 if output was lost.
+A text is *needed* if some count selects its form. A language is *ready* if it has rules and none of
+its needed texts is missing or broken. Here, French needs one more text, and so does Slovenian.
+Polish is ready, though its players will see a different form at 21 than they used to. You can see
+what they get with `say`:
+
+    $ tmp/plurals say example/rules.txt example/messages.txt pl coins 1 21 22
+    1 moneta
+    21 monet
+    22 monety
+
+There are four commands. RULES, MESSAGES and PO are files, and no command changes them.
+
+| Command | What it prints |
+|-|-|
+| `check RULES MESSAGES` | It prints a verdict and its findings for each language of either file. |
+| `say RULES MESSAGES LANGUAGE MESSAGE COUNTS...` | It prints the message for each count, or nothing if one of them lacks a text. |
+| `export RULES MESSAGES SOURCE LANGUAGE` | It prints a PO file for translating from the language SOURCE into LANGUAGE. |
+| `import RULES MESSAGES LANGUAGE PO` | It prints the message file with the PO file's texts put in. |
+
+The exit code is 0 if all is well, 1 if a language isn't ready or `say` or `export` lacks a text, 2
+for bad input, and 3 if output was lost.
+
+## What's proved and what's only tested
+The proofs hold for every count and all files that the command accepts, in runs that finish. They
+take as given how one line is read into a rule or a text, what the operators in a rule or a formula
+mean, which characters are visible, and which texts are broken. Those are only tested.
+
+**These things are proved.**
+- Every count selects exactly one form, that of the first rule that matches. `check` lists a rule as
+  never selected just when no count selects it.
+- `check` lists every change from the old module's choice, each with the smallest count that causes
+  it, and lists no false one. This relies on the C code repeating as it declares.
+- In "counts 0 to N cover every case", each count has the same rule and old form as one up to N.
+- No rule or text is lost or put under another language when a file is read. A language's own
+  visible text always wins, and otherwise it can only get its base's own text for that message and
+  form.
+- `check` lists just the needed texts that are missing or broken, each with the smallest count that
+  needs it. It calls a language ready just when it has rules and no such text, and exits with 0 just
+  when it has reported that all are ready.
+- `say` exits with 0 just when it has printed, for each count, the C module's filling of the text
+  that the rules select. It never lacks a text for a message of a ready language.
+- `export` makes a slot, which is a numbered text in a PO file, for just the forms that some count
+  selects. The formula that it makes gives each count its form's slot.
+- `import` only accepts a formula that agrees with the rules on every count. Once it has read one,
+  it only refuses it for a period that's too long, or at the smallest count where they disagree.
+- `import` takes texts from just the entries that are for your messages, and are neither fuzzy nor
+  out of date. It takes each visible text whose slot some count gets, for that count's form.
+- `import` keeps each line of the message file that it has no new text for, though the last may be
+  given a line ending. If no text differs, the file comes back byte for byte.
+
+**These things are only tested.**
+- Nothing is proved about the C code. That it repeats as it declares is checked on 17,000 counts for
+  each language at each `check`, and tested on many more. An exception at some other count would go
+  unnoticed, so run `stet test` after any edit to legacy/. Its filling is compared with a model.
+- Tests show that good files are accepted, and that bad ones are refused at their first mistake.
+- Tests cover the wording of the report and the refusals, the order of the findings, and that each
+  is listed or counted once. They also cover the warnings about slow work and skipped entries, and
+  that N and the period come from no more thresholds and divisors than the two versions declare.
+- Writing and reading a PO file's text is only tested. That includes its flags, header and formula,
+  each slot's text and example counts, and that an untouched export gives back the message file.
+- Tests show that each text that an import takes is written under its own message and form, in the
+  language's own section, and that nothing else is added.
+
+`stet prove` checks the proofs, and `stet prove --list-claims` lists them in full. The tests, which
+`stet test --scripts` runs, send generated games through all four commands, and compare the answers
+with a model that tries each count in turn (src/model.tests). The scripts in test/ run the built
+program on large input, and send an export through GNU gettext's tools if they're installed.
 
 ## The files
-Both are UTF-8, with a heading for each language. A line that starts with `#` is a comment.
+The rule file and the message file are both UTF-8, with a heading for each language. A line that
+starts with `#` is a comment.
 
     [pl]
     one: n = 1
@@ -54,7 +118,8 @@ as `0, 5..9` by `=` or `!=`, or with one number by `<`, `<=`, `>` or `>=`. Join 
     coins.few = %d monety
     coins.many = %d monet
 
-In a message, `%d` is the count and `%%` is a percent sign. Anything else is copied as it is.
+In a message, `%d` is the count and `%%` is a percent sign. Anything else is copied as it is. Every
+language has to translate every message that any language mentions, even with a blank text.
 
 ## Broken texts
 A language isn't ready if some count needs a broken text, whether its own or borrowed. After the
@@ -95,6 +160,8 @@ none.
   as out of date (see below).
 
 ## Working with translators
+This exports Slovenian, with English as the source, and then imports the same file.
+
     $ tmp/plurals export example/rules.txt example/messages.txt en sl > tmp/sl.po
     $ tail -n 11 tmp/sl.po
     #. [0] one: 1, 101, 201
@@ -110,8 +177,8 @@ none.
     msgstr[3] "%d kovancev"
     $ tmp/plurals import example/rules.txt example/messages.txt sl tmp/sl.po > tmp/messages.txt
 
-Neither command changes a file, and a refusal prints nothing on standard output. **Send `import`'s
-output to a new file.** If you redirect it to the message file, the shell empties that first.
+**Send `import`'s output to a new file.** If you redirect it to the message file, the shell empties
+that first. If either command refuses its input, it prints nothing on standard output.
 
 `export` gives each form that some count selects a numbered slot, and shows its three smallest
 counts. Each entry has the source language's texts for 1 and 2, so those can't be missing. Both
@@ -161,105 +228,6 @@ with a period, the least common multiple of all the divisors. So `check` tries o
 and one from each threshold, as far as the next. So the time grows with the period, with the number
 of far thresholds, and with the length of the rules. With a few short rules, a period of a million
 is instant, a billion takes about 15 seconds, and a trillion takes hours. `check` warns before it
-starts on a slow language. `export` does the same with the language's rules alone, and `import` with
-the rules and the PO file's Plural-Forms.
-
-## What's proved
-These hold for every count and all files that the command accepts, in runs that finish.
-
-**Choosing a form**
-- A count selects exactly one form, that of the first rule that matches.
-- A rule is listed as never selected if, and only if, no count selects it.
-- Every change of form is listed, each listed change is real, and no smaller count causes it. This
-  compares the rules with the C module's answers below its threshold, and for one period after it,
-  repeated.
-- In "counts 0 to N cover every case (period P)", every count has the same rule and the same old
-  form as some count up to N. N is the highest count that's compared. It ends the first period from
-  the last threshold, or is the largest count. P is the divisors' least common multiple, and the
-  search for it fails only if it's above the largest count.
-
-**Finding a text**
-- No line of a file, other than a blank or a comment, is lost or put under another heading. A
-  language's table has a rule for each of its lines, in order.
-- A language has a base just when its code has the shape given above, and the base is the code
-  without its region.
-- If a language's own section gives a visible text for a message and form, that's the one found.
-  Otherwise it's the visible one that its base's own section gives for them, or else none. So a
-  language that isn't regional only ever gets its own texts.
-- The messages to translate are just those that some line mentions.
-- Each text that's listed as missing isn't found, and each that's listed as broken is found and is
-  broken. Each comes with the smallest count that needs it, and none that a count needs is left out.
-  Telling whether a given text is broken is only tested.
-
-**What `check` prints and returns**
-- Once both files are read, it makes a report, unless a period is above the largest count or the C
-  module contradicts its declaration.
-- It prints a verdict for each language of either file, and then the summary.
-- Each change, rule that's never selected, and missing or broken text gets a line under its
-  language. The line ends with its smallest count, or the rule's line number.
-- A language gets a "borrowed" line just when it has rules and borrows a text that some count needs.
-  That line comes after its others, and ends with the base.
-- A language is printed as ready if, and only if, it has rules and a text that isn't broken is
-  found for every message at every count.
-- It exits with 0 if all are ready and 1 if one isn't. If it can't read a file, make the report or
-  print it, it exits with 2 or 3.
-
-**What `say` prints and returns**
-- It exits with 0 just when it has printed a line for each count, in order. Each line is the C
-  module's filling of the text for the form that the count selects. If it lacks a text, it prints
-  none.
-- It never lacks a text for any message of a language that `check` calls ready.
-
-**Exporting**
-- The slots are just the forms that some count selects, in order.
-- The formula that's made for Plural-Forms gives every count its form's slot.
-- Writing those into the file is only tested, and so is that each slot holds its form's text.
-
-**Importing**
-- If a PO file is accepted, its formula and the language's rules agree on every count: two counts
-  share a slot just when they share a form, and every slot is below nplurals.
-- A formula that has been read is only refused for a period that's too long, or at the smallest
-  count that clashes or gets too high a slot. The refusal's words are only tested.
-- A text is taken just when it's visible, some count gets its slot, and its entry is for one of your
-  messages and is neither fuzzy nor out of date. It's taken for the form that its slot serves, and
-  has no line break. That it then reaches the printed message file is only tested, and so are the
-  warnings about skipped entries.
-- A line of the message file is kept, in order, unless it's in the language's own section and a
-  different text was taken for its message and form. The last line may be given a line ending.
-- If the language already has or borrows every text that's taken, the message file comes back byte
-  for byte.
-
-`export` and `import` exit with 0 just when they've printed their file, and print nothing else on
-standard output.
-
-## Where the proofs stop
-All of this is only tested, unless it says that it's checked.
-- **The C code.** That it repeats as it declares is checked on 17,000 counts for each language at
-  each `check`, and tested on 200,000, on generated ones, and around each decimal number in its
-  source. An exception at some other count would go unnoticed. Its filling is compared with a plain
-  version on generated texts.
-- **One line of a file.** The proofs take as given how a line is read into a rule or a text, what a
-  comparison, `and` and `or` mean, and which characters are visible. Generated rules with numbers of
-  any size, and generated message files, are compared with models.
-- **Which texts are broken.** The proofs take that as given. It's compared with a model on every
-  text of up to six characters from a small alphabet, and tried on each character of Unicode and on
-  generated bytes that aren't UTF-8.
-- **Refusals.** That good files are accepted and bad ones refused, at their first mistake.
-- **The report's words.** The wording of its lines, apart from the endings named above. The order of
-  the findings, that each is listed once, and that each borrowed text is counted once. That N and P
-  come from no more thresholds and divisors than the two versions declare.
-- **The warning.** In `check`, it's proved to come just when the work is above its limit, but
-  counting that work is only tested. So is the warning in `export` and `import`.
-- **The text of a PO file.** Writing and reading its strings, flags, header and formula, what that
-  formula's operators mean, and each slot's three smallest counts. So it's only tested that an
-  export shows the right source, own and borrowed texts, and that an untouched one gives back the
-  message file. Where GNU gettext is installed, a script also sends an export through its tools.
-- **The lines that an import writes,** both replaced and new. That each text that differs is written
-  under its own message and form, that new lines go in the language's own section, and that nothing
-  else is added. Generated message files are updated and read again.
-
-Generated games, with up to four languages and three messages, are run through the whole command,
-both as they're drawn and with their languages made a base and its regions. All that `check` and
-`say` print, and their exit codes, are compared with a model that tries each count in turn
-(src/model.tests). So are the entries that `export` prints, and each export is imported again. The
-scripts in test/ run the built program, on large input too.
+starts on a slow language. It stops with no report if a period is above the largest count, or if the
+old module contradicts its own declaration. `export` warns of and refuses long periods by the
+language's rules alone, and `import` by the rules and the PO file's Plural-Forms.
